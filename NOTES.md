@@ -1,0 +1,15 @@
+# Notes
+
+## Open questions about the spec
+- **Is a population counted in people or in households?** In households here, since they are what's sampled. A national rate weights each region by its households.
+- **How many households exist in a village?** The input has totals and no list of villages, so a plan asks for at most the region's average, rounded down. Where villages differ much in size, give the smallest as `max_per_village`.
+- **Do "interviews per village" include those who don't respond?** Yes. The plan counts the households to approach, and each is paid for. Only those expected to respond add precision.
+- **What is an error limit?** Half the width of a normal confidence interval, in percentage points, for each target by itself. That's optimistic for a region with very few villages, or a rate near 0% or 100%, and it leaves out any bias from nonresponse.
+
+## Rules that must always hold
+1. We're never sent to more villages, or more households, than exist or than we allowed.
+2. Every region gets at least two villages, and a whole number of households in each.
+3. The plan that we're given meets every target, and its margins are worked out from its own whole numbers.
+4. If even the largest allowed sample misses a target, we get no plan and are told each such target. We're never refused a target that some plan could meet.
+5. The budget is exactly what the plan's villages and households cost.
+6. We don't pay for a village or an interview that the targets don't need.
