@@ -1,0 +1,121 @@
+// What is known before the survey: the regions, what's expected in them, and the error limits.
+
+pub type Count = Int where 1 <= it <= 1_000_000_000
+pub type VillageCount = Count where it >= 2
+pub type Fraction = F64 where 0.0 <= it <= 1.0
+pub type Percent = Decimal(2)
+pub type Nonresponse = Percent where 0 <= it < 100
+pub type Limit = Percent where 0 < it < 100
+
+pub type Amount = Decimal(2)
+pub type Price = Amount where 0 <= it <= 1_000_000_000_000
+
+// A cost in hundredths of the currency. A count times a price may not fit in an Int.
+pub type Cents = i128
+
+// `per_village` is how many households are approached in each village, whether or not they respond.
+pub data Sample { villages: VillageCount, per_village: Count }
+
+pub const smallest_sample = Sample { villages: 2, per_village: 1 }
+
+pub fn Sample.households(self) -> Int { @villages * @per_village }
+
+pub data Region {
+  name: Text,
+  villages: VillageCount,
+  households: Count,
+  village_cost: Price,
+  household_cost: Price,
+  nonresponse: Nonresponse,
+  max_villages: VillageCount? = none,
+  max_per_village: Count? = none,
+} where villages <= households, household_cost > 0
+
+// The sample takes no more than exists, and no more than the user allowed.
+pub fn Region.allows(self, sample: Sample) -> Bool {
+  sample.villages <= @villages
+    and sample.households() <= @households
+    and sample.villages <= (@max_villages else @villages)
+    and sample.per_village <= (@max_per_village else @households)
+    and sample.per_village * @villages <= @households
+}
+
+pub fn Region.largest_sample(self) -> Sample {
+  claim every sample: Sample {
+    @allows(sample)
+      == (sample.villages <= result.villages and sample.per_village <= result.per_village)
+  }
+
+  village_size = @households / @villages
+  Sample {
+    villages: min(@villages, @max_villages else @villages),
+    per_village: min(village_size, @max_per_village else village_size),
+  }
+}
+
+pub fn Region.travel_cost(self, sample: Sample) -> Cents {
+  i128(@village_cost.units) * sample.villages
+}
+
+pub fn Region.interview_cost(self, sample: Sample) -> Cents {
+  i128(@household_cost.units) * sample.households()
+}
+
+pub fn Region.cost(self, sample: Sample) -> Cents {
+  claim result
+    == sample.villages * (@village_cost.units + sample.per_village * @household_cost.units)
+
+  @travel_cost(sample) + @interview_cost(sample)
+}
+
+pub fn Region.response_rate(self) -> F64 { F64(10_000 - @nonresponse.units) / 10_000.0 }
+
+// What's expected of one indicator in one region. `icc` is the intracluster correlation, which is 0
+// if neighbors are no more alike than strangers, and 1 if a whole village gives the same answer.
+pub data Expectation { rate: Fraction, icc: Fraction }
+
+pub data Indicator { name: Text, by_region: List<Expectation> }
+
+// A region or an indicator is identified by its position in the Survey.
+pub type Area = national | region(Size)
+pub data Target { indicator: Size, area: Area, limit: Limit }
+
+// How many standard errors make a margin, such as 1.96 for 95% confidence.
+pub type ZScore = F64 where 0.0 <= it <= 10.0
+
+pub data Survey {
+  regions: List<Region>,
+  indicators: List<Indicator>,
+  targets: List<Target>,
+  z_score: ZScore,
+}
+  where indicators.all(indicator => indicator.by_region.size == regions.size),
+    targets.all(target => target.indicator < indicators.size),
+    targets.all(target => target.area.exists_among(regions.size))
+
+fn Area.exists_among(self, region_count: Int) -> Bool {
+  match self {
+    :national => true
+    :region(at) => at < region_count
+  }
+}
+
+// A plan has a sample for each region, in the regions' order.
+pub spec fn Survey.allows(self, plan: [Sample]) -> Bool {
+  plan.size == @regions.size and every at, sample in plan { @regions[at].allows(sample) }
+}
+
+pub fn Survey.largest_plan(self) -> List<Sample> {
+  claim @allows(result)
+
+  @regions.map(region => region.largest_sample())
+}
+
+pub fn Survey.cost(self, plan: [Sample]) -> Cents {
+  require plan.size == @regions.size
+  claim result == range_list(0, plan.size).sum(at => @regions[at].cost(plan[at]))
+
+  var total: Cents = 0
+  for at, region in @regions { total += region.cost(plan[at]) }
+  total
+}
