@@ -100,6 +100,8 @@ fn Area.exists_among(self, region_count: Int) -> Bool {
   }
 }
 
+pub fn Survey.households(self) -> Int { @regions.sum(region => region.households) }
+
 // A plan has a sample for each region, in the regions' order.
 pub spec fn Survey.allows(self, plan: [Sample]) -> Bool {
   plan.size == @regions.size and every at, sample in plan { @regions[at].allows(sample) }

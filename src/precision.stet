@@ -1,0 +1,80 @@
+// The margins of error that a plan of whole numbers gives. This alone decides whether a target is
+// met.
+import ./survey { Area, Expectation, Fraction, Percent, Region, Sample, Survey, Target, ZScore }
+
+pub type Confidence = Percent where 50 <= it < 100, "must be a percentage from 50 to 99.99"
+
+// Inverts the normal distribution by bisection.
+pub fn z_score(confidence: Confidence) -> ZScore {
+  wanted = F64(confidence.units) / 10_000.0
+  var low = 0.0, high = 10.0
+  for _ in 0..60 {
+    middle = (low + high) / 2.0
+    if (middle / F64(2).sqrt()).erf() < wanted { low = middle } else { high = middle }
+  }
+
+  high
+}
+
+// One household's variance has a part that its village shares, and a part that's its own.
+pub fn between_villages(expected: Expectation) -> Fraction {
+  expected.rate * (1.0 - expected.rate) * expected.icc
+}
+
+pub fn within_villages(expected: Expectation) -> Fraction {
+  expected.rate * (1.0 - expected.rate) * (1.0 - expected.icc)
+}
+
+// The variance of a rate from a two-stage sample, drawn without replacement at both stages.
+pub fn region_variance(region: Region, expected: Expectation, sample: Sample) -> F64 {
+  responses = F64(sample.households()) * region.response_rate()
+  between_villages(expected) * sampling_factor(F64(sample.villages), F64(region.villages))
+    + within_villages(expected) * sampling_factor(responses, F64(region.households))
+}
+
+fn sampling_factor(sampled: F64, existing: F64) -> F64 { 1.0 / sampled - 1.0 / existing }
+
+// How much of a region's variance goes into the national one.
+pub fn national_weight(region: Region, all_households: Int) -> Fraction {
+  share = F64(region.households) / F64(all_households)
+  share * share
+}
+
+fn national_variance(survey: Survey, expected: [Expectation], plan: [Sample]) -> F64 {
+  all_households = survey.households()
+  var total = 0.0
+  for at, region in survey.regions {
+    total += national_weight(region, all_households)
+      * region_variance(region, expected[at], plan[at])
+  }
+
+  total
+}
+
+pub fn variance(survey: Survey, indicator: Size, area: Area, plan: [Sample]) -> F64 {
+  expected = survey.indicators[indicator].by_region
+  match area {
+    :national => national_variance(survey, expected, plan)
+    :region(at) => region_variance(survey.regions[at], expected[at], plan[at])
+  }
+}
+
+// The margin in hundredths of a percentage point, which are a Percent's units.
+fn unrounded_margin(survey: Survey, indicator: Size, area: Area, plan: [Sample]) -> F64 {
+  10_000.0 * survey.z_score * variance(survey, indicator, area, plan).sqrt()
+}
+
+// This rounds up, so a target is met exactly when the margin that's printed is within its limit.
+pub fn margin(survey: Survey, indicator: Size, area: Area, plan: [Sample]) -> Percent {
+  units = unrounded_margin(survey, indicator, area, plan).ceil().to_int()
+  Percent.units(units else panic("an allowed plan has a finite margin"))
+}
+
+pub fn meets(survey: Survey, target: Target, plan: [Sample]) -> Bool {
+  unrounded_margin(survey, target.indicator, target.area, plan) <= F64(target.limit.units)
+}
+
+// The variance at which a target's margin reaches its limit.
+pub fn max_variance(survey: Survey, target: Target) -> F64 {
+  (F64(target.limit.units) / (10_000.0 * survey.z_score)).powi(2)
+}
