@@ -1,0 +1,106 @@
+// Reads a CSV file that a person made in a spreadsheet, and says where it's wrong.
+import csv
+import unicode
+import ./survey { Amount, Count, Fraction, Percent, Price }
+
+pub data Mistake { line: Int? = none, message: Text }
+
+pub Mistake is Shown {
+  fn text(self) -> Text {
+    if @line is some(line) { "line {line}: {@message}" } else { @message }
+  }
+}
+
+pub type Row { line: Int, cells: Map<Text, Text> }
+
+// An unknown column is a mistake, since it may be an optional one that's misspelled.
+pub fn rows(text: Str, required: [Str], optional: [Str] = []) -> List<Row> {
+  read_rows(text, required, optional) catch csv.ParseError(e) {
+    fail Mistake { line: e.line, message: "{e.kind.message()}" }
+  }
+}
+
+fn read_rows(text: Str, required: [Str], optional: [Str]) -> List<Row> {
+  var reader = csv.named_reader(text, ',')
+  reader.rename_columns(name => unicode.name_key(name))
+  check_columns(reader.names, required, optional)
+
+  var found = List<Row>()
+  while reader.next() {
+    if reader.row.all(cell => cell.is_blank()) { continue }
+    var cells = Map<Text, Text>()
+    for at, name in reader.names { cells[name] = unicode.trim(reader.row[at]) }
+    found.push(Row { line: reader.line, cells })
+  }
+
+  if found.is_empty() {
+    fail Mistake { message: "there are no rows under the header" }
+  }
+
+  found
+}
+
+fn check_columns(names: [Text], required: [Str], optional: [Str]) {
+  for column in required {
+    if not names.any(name => name == column) {
+      fail Mistake { message: "there's no {column} column. The header needs {required.join(",")}" }
+    }
+  }
+
+  for name in names {
+    if not (required.has(name) or optional.has(name) or name is "notes" | "") {
+      fail Mistake { message: "the column \"{name}\" is unknown" }
+    }
+  }
+}
+
+pub fn Row.mistake(self, message: Str) -> Mistake { Mistake { line: @line, message } }
+
+pub fn Row.bad_cell(self, column: Str, wanted: Str) -> Mistake {
+  @mistake("{column} is \"{@cell(column)}\", but must be {wanted}")
+}
+
+pub fn Row.has(self, column: Str) -> Bool { @cells.get(column) is some(cell) and cell != "" }
+
+fn Row.cell(self, column: Str) -> Str {
+  from self
+
+  @cells.get(column) else panic("a column is required, or was tested by `has`")
+}
+
+pub fn Row.name(self, column: Str) -> Text {
+  if not @has(column) { fail @mistake("{column} is blank") }
+  @cell(column)
+}
+
+// Commas that don't mark thousands are left in, so that 1,5 isn't read as 15.
+fn without_thousands(number: Str) -> Text {
+  plain = number.replace(",", "")
+  if plain.with_commas() == number and not number.starts_with("0") { plain } else { number }
+}
+
+pub fn Row.count(self, column: Str, at_least: Count = 1) -> Count {
+  wanted = "a whole number from {at_least} to a billion"
+  number = without_thousands(@cell(column)).to_int() else fail @bad_cell(column, wanted)
+  if number < at_least { fail @bad_cell(column, wanted) }
+  Count.of(number) else fail @bad_cell(column, wanted)
+}
+
+pub fn Row.price(self, column: Str) -> Price {
+  wanted = "an amount from 0 to a trillion, with at most two decimals"
+  amount = Amount.read(without_thousands(@cell(column))) else fail @bad_cell(column, wanted)
+  Price.of(amount) else fail @bad_cell(column, wanted)
+}
+
+// The sign is required, since 0.5 could mean a half or half a percent.
+pub fn Row.percent(self, column: Str) -> Percent {
+  wanted = "a percentage such as 7.5%, with its % sign and at most two decimals"
+  number = @cell(column).strip_suffix("%") else fail @bad_cell(column, wanted)
+  Percent.read(number.trim()) else fail @bad_cell(column, wanted)
+}
+
+pub fn Row.fraction(self, column: Str) -> Fraction {
+  wanted = "a number from 0 to 1"
+  number = @cell(column).to_float() else fail @bad_cell(column, wanted)
+  Fraction.of(number) else fail @bad_cell(column, wanted)
+}

@@ -1,0 +1,46 @@
+fn row_of(cell: Str) -> Row { rows("x\n\"{cell}\"\n", ["x"])[0] }
+
+fn mistake_in(text: Str) -> Text {
+  _ = rows(text, ["a", "b"], optional: ["cap"]) catch e { return "{e}" }
+  "none"
+}
+
+test "a spreadsheet's export is read, with its real line numbers" {
+  found = rows("\u{feff} B ,A,Notes,,\r\n,,,,\r\n 2 , x ,why,,\r\n", ["a", "b"], optional: ["cap"])
+  expect found.size == 1 and found[0].line == 3
+  expect found[0].name("a") == "x" and found[0].count("b") == 2 and not found[0].has("cap")
+}
+
+test "a file of the wrong shape is refused" {
+  expect mistake_in("") == "there's no a column. The header needs a,b"
+  expect mistake_in("a\n1\n") == "there's no b column. The header needs a,b"
+  expect mistake_in("a,b,cpa\n1,2,3\n") == `the column "cpa" is unknown`
+  expect mistake_in("a,b\n") == "there are no rows under the header"
+  expect mistake_in("a,b\n1,\"2\n") == "line 2: a quote isn't closed"
+  expect mistake_in("a,b\n1,2\n1,200,3\n").starts_with("line 3: ")
+  expect mistake_in("a,b,A\n1,2,3\n").starts_with("line 1: ")
+}
+
+test "numbers are read as people write them" {
+  expect row_of("1,000,000,000").count("x") == 1_000_000_000
+  expect row_of("1,200.5").price("x") == 1200.50
+  expect row_of("7.25 %").percent("x") == 7.25
+  expect row_of("0.125").fraction("x") == 0.125
+}
+
+test "a bad count is refused" {
+  expect row_of(each("0", "-3", "2.5", "1,5", "0,500", "1000000001", "ten"))
+    .count("x") fails Mistake { .. }
+}
+
+test "a bad price is refused" {
+  expect row_of(each("-1", "0.001", "12,50", "1000000000001", "$5")).price("x") fails Mistake { .. }
+}
+
+test "a bad percentage is refused" {
+  expect row_of(each("0.5", "50", "1.234%", "%")).percent("x") fails Mistake { .. }
+}
+
+test "a bad fraction is refused" {
+  expect row_of(each("1.01", "-0.1", "nan", "inf", "5%")).fraction("x") fails Mistake { .. }
+}
