@@ -34,10 +34,18 @@ pub fn region_variance(region: Region, expected: Expectation, sample: Sample) ->
 
 fn sampling_factor(sampled: F64, existing: F64) -> F64 { 1.0 / sampled - 1.0 / existing }
 
-// How much of a region's variance goes into the national one.
-pub fn national_weight(region: Region, all_households: Int) -> Fraction {
+fn national_weight(region: Region, all_households: Int) -> Fraction {
   share = F64(region.households) / F64(all_households)
   share * share
+}
+
+// The regions that make up an area, and how much of each one's variance goes into the area's.
+pub fn weights(survey: Survey, area: Area) -> List<(Size, F64)> {
+  if area is :region(at) { return [(at, 1.0)] }
+  all_households = survey.households()
+  var found = List<(Size, F64)>()
+  for at, region in survey.regions { found.push((at, national_weight(region, all_households))) }
+  found
 }
 
 fn national_variance(survey: Survey, expected: [Expectation], plan: [Sample]) -> F64 {

@@ -1,0 +1,132 @@
+// Finds the cheapest plan when villages and households may be fractions, by Chromy's method.
+//
+// Each target puts a price on its variance, and each region takes the sample for which cost plus
+// priced variance is least. Prices then rise for the targets that are missed, and fall for the
+// rest, until they settle. The problem is convex, so they settle at its optimum.
+import ./precision
+import ./survey { Region, Survey, Target }
+
+const tolerance = 1e-7
+
+// Targets that nearly tie settle slowly. Stopping early only leaves more for the repair to do.
+const max_rounds = 5000
+
+// A price that reached zero could never rise again.
+const min_price = 1e-30
+
+pub data FractionalSample { villages: F64, per_village: F64 }
+
+pub data Relaxation {
+  samples: List<FractionalSample>,
+  lower_bound: F64,  // No allowed plan that meets the targets costs fewer cents than this.
+}
+
+// A variance, or its price, as a function of a region's sample.
+data Curve { between: F64 = 0.0, within: F64 = 0.0 }
+
+fn Curve.at(self, sample: FractionalSample) -> F64 {
+  (@between + @within / sample.per_village) / sample.villages
+}
+
+// A target, scaled so that it's met when its load is at most 1.
+data Constraint { terms: List<(Size, Curve)> }
+
+fn Constraint.new(survey: Survey, target: Target) -> Constraint {
+  var terms = List<(Size, Curve)>(), room = precision.max_variance(survey, target)
+  for (at, weight) in precision.weights(survey, target.area) {
+    region = survey.regions[at]
+    expected = survey.indicators[target.indicator].by_region[at]
+    between = weight * precision.between_villages(expected)
+    within = weight * precision.within_villages(expected)
+    terms.push((at, Curve { between, within }))
+
+    // The correction for a finite population is the same for any sample.
+    room += between / F64(region.villages) + within / F64(region.households)
+  }
+
+  Constraint {
+    terms: terms.map(
+      ((at, curve)) => (at, Curve { between: curve.between / room, within: curve.within / room })
+    ),
+  }
+}
+
+fn Constraint.load(self, samples: [FractionalSample]) -> F64 {
+  @terms.sum(((at, curve)) => curve.at(samples[at]))
+}
+
+pub fn cost(region: Region, sample: FractionalSample) -> F64 {
+  interviews = F64(region.household_cost.units) * sample.per_village
+  sample.villages * (F64(region.village_cost.units) + interviews)
+}
+
+// The x from low to high for which falling / x + rising * x is least. Either factor may be zero.
+fn balance(falling: F64, rising: F64, low: F64, high: F64) -> F64 {
+  if falling <= rising * low * low { return low }
+  if falling >= rising * high * high { return high }
+  (falling / rising).sqrt()
+}
+
+fn best_sample(region: Region, priced: Curve) -> FractionalSample {
+  travel = F64(region.village_cost.units)
+  interview = F64(region.household_cost.units)
+  largest = region.largest_sample()
+
+  ideal = balance(travel * priced.within, interview * priced.between, 1.0, F64(largest.per_village))
+  villages = balance(
+    priced.between + priced.within / ideal,
+    travel + interview * ideal,
+    2.0,
+    F64(largest.villages),
+  )
+
+  // This differs from the ideal only if the villages reached a bound.
+  per_village =
+    balance(priced.within / villages, interview * villages, 1.0, F64(largest.per_village))
+  FractionalSample { villages, per_village }
+}
+
+fn best_samples(
+  regions: [Region],
+  constraints: [Constraint],
+  prices: [F64],
+) -> List<FractionalSample> {
+  var priced = List.filled(regions.size, Curve {})
+  for target, constraint in constraints {
+    for (at, curve) in constraint.terms {
+      priced[at].between += prices[target] * curve.between
+      priced[at].within += prices[target] * curve.within
+    }
+  }
+
+  List.filled_by(regions.size, at => best_sample(regions[at], priced[at]))
+}
+
+// The largest plan has to meet every target, or else prices would rise without end.
+pub fn solve(survey: Survey) -> Relaxation {
+  constraints = survey.targets.map(target => Constraint(survey, target))
+  var prices = List.filled(constraints.size, 1.0), round = 0
+  loop {
+    samples = best_samples(survey.regions, constraints, prices)
+    loads = constraints.map(constraint => constraint.load(samples))
+
+    var total = 0.0, penalty = 0.0, imbalance = 0.0
+    for at, region in survey.regions { total += cost(region, samples[at]) }
+    for target, load in loads {
+      penalty += prices[target] * (load - 1.0)
+      imbalance += prices[target] * (load - 1.0).abs()
+    }
+
+    is_settled = imbalance <= tolerance * total and loads.all(load => load <= 1.0 + tolerance)
+    round += 1
+    if is_settled or round == max_rounds {
+      // This is the Lagrangian dual, which is a lower bound at any prices.
+      rounding_error = 1e-12 * (total + prices.sum())
+      return Relaxation { samples, lower_bound: total + penalty - rounding_error }
+    }
+
+    for target, load in loads {
+      prices[target] = max(prices[target] * load * load, min_price)
+    }
+  }
+}

@@ -1,0 +1,42 @@
+import ./fixtures { region, survey_of }
+
+const five_points = Target { indicator: 0, area: :region(0), limit: 5 }
+
+fn huge() -> Region { region(1_000_000, 1_000_000_000) }
+
+test "one target gives the textbook cluster size" {
+  found = solve(survey_of([huge()], 0.5, 0.1, [five_points]))
+  per_village = (300.0 / 20.0 * 0.9 / 0.1).sqrt()
+  villages = 384.16 * (1.0 + (per_village - 1.0) * 0.1) / per_village
+  expect found.samples[0].per_village.is_near(per_village, 1e-6)
+  expect found.samples[0].villages.is_near(villages, 0.01)
+  expect (found.lower_bound / cost(huge(), found.samples[0])).is_near(1.0, 1e-6)
+}
+
+test "a national target takes half as many villages where they cost four times as much" {
+  dear = Region { ..huge(), village_cost: 1200, household_cost: 80 }
+  found = solve(survey_of([huge(), dear], 0.5, 0.1, [Target { ..five_points, area: :national }]))
+  expect (found.samples[0].villages / found.samples[1].villages).is_near(2.0, 1e-6)
+}
+
+test "when villages run out, each gets more households" {
+  found = solve(survey_of([Region { ..huge(), max_villages: 50 }], 0.5, 0.1, [five_points]))
+  expect found.samples[0].villages == 50.0
+  expect found.samples[0].per_village.is_near(0.9 / (50.0 / 384.16 - 0.1), 0.01)
+}
+
+test "a region that no target needs gets the smallest sample" {
+  found = solve(survey_of([huge(), huge()], 0.5, 0.1, [five_points]))
+  expect found.samples[1] == FractionalSample { villages: 2.0, per_village: 1.0 }
+}
+
+test "free travel, or neighbors who all answer alike, give one household to a village" {
+  free = solve(survey_of([Region { ..huge(), village_cost: 0 }], 0.5, each(0.0, 0.1, 1.0), [
+    five_points,
+  ]))
+  alike = solve(survey_of([huge()], 0.5, 1.0, [five_points]))
+  for found in [free, alike] {
+    expect found.samples[0].per_village.is_near(1.0, 1e-9)
+    expect found.samples[0].villages.is_near(384.1, 0.1)
+  }
+}
