@@ -1,5 +1,6 @@
 // Surveys for the other modules' tests.
-import ./survey { Expectation, Indicator, Region, Sample, Survey, Target }
+import random
+import ./survey { Amount, Area, Expectation, Indicator, Percent, Region, Sample, Survey, Target }
 
 pub fn sample(villages: Int, per_village: Int) -> Sample { Sample { villages, per_village } }
 
@@ -18,4 +19,66 @@ pub fn region(villages: Int, households: Int) -> Region {
 pub fn survey_of(regions: [Region], rate: F64, icc: F64, targets: [Target] = []) -> Survey {
   by_region = List.filled(regions.size, Expectation { rate, icc })
   Survey { regions, indicators: [Indicator { name: "nets", by_region }], targets, z_score: 1.96 }
+}
+
+// The ranges from which a random survey is drawn. Limits are in hundredths of a point.
+pub data Scale { regions: Int, villages: Int, village_size: Int, min_limit: Int, max_limit: Int }
+
+// Small enough to try every plan.
+pub const tiny = Scale {
+  regions: 3,
+  villages: 8,
+  village_size: 6,
+  min_limit: 1000,
+  max_limit: 4500,
+}
+
+pub const country = Scale {
+  regions: 8,
+  villages: 9000,
+  village_size: 200,
+  min_limit: 100,
+  max_limit: 800,
+}
+
+pub fn random_survey(seed: Int, scale: Scale) -> Survey {
+  var rng = random.new(seed)
+  regions = List.filled_by(1 + rng.below(scale.regions), _ => random_region(edit rng, scale))
+  var indicators = List<Indicator>(), targets = List<Target>()
+  for indicator in 0..1 + rng.below(3) {
+    by_region = regions.map(_ => random_expectation(edit rng))
+    indicators.push(Indicator { name: "indicator {indicator}", by_region })
+    for at in 0..=regions.size {
+      units = scale.min_limit + rng.below(scale.max_limit - scale.min_limit)
+      if at == regions.size {
+        targets.push(Target { indicator, area: :national, limit: Percent.units(units) })
+      } else if rng.below(2) == 0 {
+        targets.push(Target { indicator, area: :region(at), limit: Percent.units(2 * units) })
+      }
+    }
+  }
+
+  Survey { regions, indicators, targets, z_score: 1.96 }
+}
+
+fn random_region(edit rng: random.Rng, scale: Scale) -> Region {
+  villages = 2 + rng.below(scale.villages - 1)
+  Region {
+    ..region(villages, villages + rng.below(villages * scale.village_size)),
+    village_cost: if rng.below(10) == 0 { 0 } else { Amount.units(rng.below(60_000)) },
+    household_cost: Amount.units(1 + rng.below(4000)),
+    nonresponse: Percent.units(rng.below(4) * 1000),
+    max_villages: if rng.below(4) == 0 { 2 + rng.below(scale.villages) } else { none },
+    max_per_village: if rng.below(4) == 0 { 1 + rng.below(scale.village_size) } else { none },
+  }
+}
+
+fn random_expectation(edit rng: random.Rng) -> Expectation {
+  icc = match rng.below(12) {
+    0 => 0.0
+    1 => 1.0
+    else => rng.float() * 0.5
+  }
+
+  Expectation { rate: 0.01 + 0.98 * rng.float(), icc }
 }

@@ -82,7 +82,16 @@ pub fn meets(survey: Survey, target: Target, plan: [Sample]) -> Bool {
   unrounded_margin(survey, target.indicator, target.area, plan) <= F64(target.limit.units)
 }
 
+pub fn meets_all(survey: Survey, plan: [Sample]) -> Bool {
+  survey.targets.all(target => meets(survey, target, plan))
+}
+
 // The variance at which a target's margin reaches its limit.
 pub fn max_variance(survey: Survey, target: Target) -> F64 {
   (F64(target.limit.units) / (10_000.0 * survey.z_score)).powi(2)
+}
+
+// A target's variance over the most that it may have. It's above 1 when the target is missed.
+pub fn load(survey: Survey, target: Target, plan: [Sample]) -> F64 {
+  (unrounded_margin(survey, target.indicator, target.area, plan) / F64(target.limit.units)).powi(2)
 }

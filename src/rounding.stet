@@ -1,0 +1,66 @@
+// The samples of whole numbers that are worth trying in one region.
+import ./relaxation { FractionalSample }
+import ./survey { Region, Sample }
+
+fn nearest_allowed(region: Region, villages: F64, per_village: F64) -> Sample {
+  claim region.allows(result)
+
+  largest = region.largest_sample()
+  Sample {
+    villages: villages.round().to_int_clamped(2, largest.villages),
+    per_village: per_village.round().to_int_clamped(1, largest.per_village),
+  }
+}
+
+fn villages_for(region: Region, budget: F64, per_village: F64) -> F64 {
+  budget / relaxation.cost(region, FractionalSample { villages: 1.0, per_village })
+}
+
+fn per_village_for(region: Region, budget: F64, villages: F64) -> F64 {
+  (budget / villages - F64(region.village_cost.units)) / F64(region.household_cost.units)
+}
+
+// Households per village are rounded first, and the villages make up the difference in cost.
+pub fn round(region: Region, ideal: FractionalSample) -> Sample {
+  claim region.allows(result)
+
+  per_village = ideal.per_village.round()
+  nearest_allowed(
+    region,
+    villages_for(region, relaxation.cost(region, ideal), per_village),
+    per_village,
+  )
+}
+
+// Samples that cost a little more or less, including those that trade villages for households.
+pub fn neighbors(region: Region, sample: Sample) -> List<Sample> {
+  claim every neighbor in result { region.allows(neighbor) }
+
+  here = FractionalSample { villages: F64(sample.villages), per_village: F64(sample.per_village) }
+  budget = relaxation.cost(region, here)
+  var found = List<Sample>()
+  for per_village in counts_near(here.per_village) {
+    for villages in counts_near(villages_for(region, budget, per_village)) {
+      found.push_unique(nearest_allowed(region, villages, per_village))
+    }
+  }
+
+  for villages in counts_near(here.villages) {
+    for per_village in counts_near(per_village_for(region, budget, villages)) {
+      found.push_unique(nearest_allowed(region, villages, per_village))
+    }
+  }
+
+  found
+}
+
+// A large count gets long steps too, so that a search needn't cross thousands one at a time.
+fn counts_near(count: F64) -> List<F64> {
+  var counts: List<F64> = [count, count - 1.0, count + 1.0, count - 2.0, count + 2.0], step = 8.0
+  while step * 8.0 <= count {
+    counts.extend([count - step, count + step])
+    step *= 8.0
+  }
+
+  counts.filter(each => each >= 1.0)
+}
