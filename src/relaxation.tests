@@ -40,3 +40,8 @@ test "free travel, or neighbors who all answer alike, give one household to a vi
     expect found.samples[0].villages.is_near(384.1, 0.1)
   }
 }
+
+test "if half of the households don't respond, twice as many are approached" {
+  found = solve(survey_of([Region { ..huge(), nonresponse: 50 }], 0.5, 0.0, [five_points]))
+  expect (found.samples[0].villages * found.samples[0].per_village).is_near(2.0 * 384.16, 0.01)
+}
