@@ -1,4 +1,4 @@
-// From a survey to its plan: refuse what can't be met, solve, round and repair.
+// From a survey to its plan: refuse what can't be met, solve, round, repair and trim.
 import ./draft
 import ./precision
 import ./relaxation
@@ -11,6 +11,27 @@ pub data Allocation { plan: List<Sample>, lower_bound: F64 }
 pub data Unreachable { targets: List<Target> }
 
 pub fn allocate(survey: Survey) -> Allocation {
+  claim if succeeds {
+    survey.allows(result.plan) and precision.meets_all(survey, result.plan)
+  }
+
+  claim succeeds == precision.meets_all(survey, survey.largest_plan())
+  claim if fails Unreachable(refusal) {
+    every target: Target {
+      refusal.targets.has(target)
+        == (survey.targets.has(target)
+          and not precision.meets(survey, target, survey.largest_plan()))
+    }
+  }
+
+  // No team is sent to a village or a household that doesn't exist.
+  claim if succeeds {
+    every at, region in survey.regions {
+      2 <= result.plan[at].villages <= region.villages
+        and result.plan[at].villages * result.plan[at].per_village <= region.households
+    }
+  }
+
   largest = survey.largest_plan()
   if not precision.meets_all(survey, largest) {
     fail Unreachable {
@@ -21,5 +42,6 @@ pub fn allocate(survey: Survey) -> Allocation {
   ideal = relaxation.solve(survey)
   rounded =
     List.filled_by(survey.regions.size, at => rounding.round(survey.regions[at], ideal.samples[at]))
-  Allocation { plan: draft.repair(survey, rounded), lower_bound: ideal.lower_bound }
+  plan = draft.trim(survey, draft.repair(survey, rounded))
+  Allocation { plan, lower_bound: ideal.lower_bound }
 }

@@ -1,4 +1,4 @@
-import ./fixtures { country, random_survey, region, sample, survey_of, tiny }
+import ./fixtures { Scale, country, random_survey, region, sample, survey_of, tiny }
 import ./survey { Region }
 
 // A plain model, which calls nothing of the program's. Its variance is in Cochran's form, from the
@@ -42,7 +42,7 @@ fn every_plan(regions: [Region]) -> List<List<Sample>> {
 }
 
 test "tiny surveys agree with trying every plan" {
-  var planned = 0, refused = 0
+  var planned = 0, refused = 0, beaten = 0
   for seed in 0..400 {
     survey = random_survey(seed, tiny)
     plans = every_plan(survey.regions)
@@ -58,13 +58,16 @@ test "tiny surveys agree with trying every plan" {
     cheapest = try good.map(plan => survey.cost(plan)).min()
     expect good.has(found.plan)
     expect found.lower_bound <= F64(cheapest)
+    expect survey.cost(found.plan) * 100 <= cheapest * 105
+    if survey.cost(found.plan) > cheapest { beaten += 1 }
     planned += 1
   }
 
   expect planned > 200 and refused > 20
+  expect beaten * 100 <= planned
 }
 
-test "a plan of a real size meets its targets" {
+test "a plan of a real size meets its targets, with no village or interview to spare" {
   survey = random_survey(each(0..200), country)
   found = allocate(survey) catch _ {
     expect not model_meets_all(survey, survey.largest_plan())
@@ -72,6 +75,31 @@ test "a plan of a real size meets its targets" {
   }
 
   expect model_meets_all(survey, found.plan)
+  expect found.lower_bound <= F64(survey.cost(found.plan)) <= found.lower_bound * 1.05
+  for at, chosen in found.plan {
+    for (n, m) in [
+      (chosen.villages - 1, Int(chosen.per_village)),
+      (Int(chosen.villages), chosen.per_village - 1),
+    ] {
+      if n < 2 or m < 1 { continue }
+      var smaller = copy found.plan
+      smaller[at] = sample(n, m)
+      expect not model_meets_all(survey, smaller)
+    }
+  }
+}
+
+// The search is local, so a distant sample that happens to round well can be a little cheaper.
+test "in a single region of a real size, no sample that's 1% cheaper meets the targets" {
+  survey = random_survey(each(0..300), Scale { ..country, regions: 1 })
+  found = allocate(survey) catch _ { return }
+  largest = survey.regions[0].largest_sample()
+  for m in 1..=largest.per_village {
+    affordable = Int(survey.cost(found.plan) * 99 / 100 / (survey.cost([sample(2, m)]) / 2))
+    if affordable >= 2 {
+      expect not model_meets_all(survey, [sample(min(affordable, largest.villages), m)])
+    }
+  }
 }
 
 test "a limit that only the largest sample meets gets it, and a tighter one is refused" {

@@ -19,7 +19,28 @@ type Draft {
   moves: List<List<Move>>,    // by region, cheapest first
 }
 
+spec fn Move.is_allowed(self, survey: Survey) -> Bool {
+  @region < survey.regions.size and survey.regions[@region].allows(@sample)
+}
+
+spec fn all_allowed(survey: Survey, moves: [Move]) -> Bool {
+  every move in moves { move.is_allowed(survey) }
+}
+
+spec fn Draft.is_allowed(self, survey: Survey) -> Bool {
+  survey.allows(@plan) and every moves in @moves { all_allowed(survey, moves) }
+}
+
+spec fn Draft.offers(self, move: Move) -> Bool {
+  any moves in @moves {
+    any each in moves { each.region == move.region and each.sample == move.sample }
+  }
+}
+
 fn Draft.new(survey: Survey, plan: [Sample]) -> Draft {
+  proved require survey.allows(plan)
+  claim result.is_allowed(survey) and result.plan == plan
+
   stakes = stakes_of(survey)
   moves = List.filled_by(plan.size, at => moves_from(survey, at, plan[at], stakes[at]))
   Draft { plan, loads: loads_of(survey, plan), stakes, moves }
@@ -44,6 +65,8 @@ fn loads_of(survey: Survey, plan: [Sample]) -> List<F64> {
 }
 
 fn moves_from(survey: Survey, at: Size, current: Sample, stakes: [Stake]) -> List<Move> {
+  claim all_allowed(survey, result)
+
   var moves = rounding.neighbors(survey.regions[at], current).map(sample => Move {
     region: at,
     sample,
@@ -71,10 +94,22 @@ fn load_changes(
   })
 }
 
-fn Draft.set(edit self, survey: Survey, at: Size, sample: Sample) {
-  @plan[at] = sample
-  @moves[at] = moves_from(survey, at, sample, @stakes[at])
-  @loads = loads_of(survey, @plan)
+fn Draft.plan_after(self, moves: [Move]) -> List<Sample> {
+  var plan = copy @plan
+  for move in moves { plan[move.region] = move.sample }
+  plan
+}
+
+fn Draft.adopt(edit self, survey: Survey, plan: [Sample]) {
+  proved require @is_allowed(survey), survey.allows(plan)
+  claim @is_allowed(survey) and @plan == plan
+
+  for at, sample in plan {
+    if sample != @plan[at] { @moves[at] = moves_from(survey, at, sample, @stakes[at]) }
+  }
+
+  @loads = loads_of(survey, plan)
+  @plan = plan
 }
 
 // How much nearer a move brings the plan to meeting its targets.
@@ -86,6 +121,8 @@ fn Move.relief(self, loads: [F64]) -> F64 {
 }
 
 fn Draft.best_repair(self) -> Move? {
+  claim if result is some(move) { @offers(move) }
+
   var best: Move? = none, best_value = 0.0
   for moves in @moves {
     for move in moves {
@@ -100,11 +137,85 @@ fn Draft.best_repair(self) -> Move? {
 
 // Buys the most relief for the money until every target is met. It ends since each move costs more.
 pub fn repair(survey: Survey, plan: [Sample]) -> List<Sample> {
+  proved require survey.allows(plan), precision.meets_all(survey, survey.largest_plan())
+  claim survey.allows(result) and precision.meets_all(survey, result)
+
   var draft = Draft(survey, plan)
   while not precision.meets_all(survey, draft.plan) {
     // No move helps only if every step is too small for a float to show.
     move = draft.best_repair() else return survey.largest_plan()
-    draft.set(survey, move.region, move.sample)
+    draft.adopt(survey, draft.plan_after([move]))
+  }
+
+  draft.plan
+}
+
+fn Move.fits(self, loads: [F64]) -> Bool {
+  @changes.all(each => loads[each.target] + each.change <= 1.0)
+}
+
+// Another region can make up for a cut only if all that the cut breaks is national.
+fn Move.keeps_regional_targets(self, survey: Survey, loads: [F64]) -> Bool {
+  @changes.all(
+    each => survey.targets[each.target].area is :national or loads[each.target] + each.change <= 1.0
+  )
+}
+
+// The cheapest move in another region that makes up for a cut, if one costs less than `budget`.
+fn Draft.cheapest_offset(self, cut: Move, budget: Cents) -> Move? {
+  claim if result is some(move) { @offers(move) }
+
+  var loads = copy @loads
+  for each in cut.changes { loads[each.target] += each.change }
+
+  var best: Move? = none, best_cost = budget
+  for at, moves in @moves {
+    if at == cut.region { continue }
+    for move in moves {
+      if move.extra_cost >= best_cost { break }
+      if move.fits(loads) { (best, best_cost) = (move, move.extra_cost) }
+    }
+  }
+
+  best
+}
+
+// The cut in one region that saves the most, with its offset if it needs one. It may be no moves.
+fn Draft.best_saving(self, survey: Survey, at: Size) -> List<Move> {
+  proved require @is_allowed(survey)
+  claim all_allowed(survey, result)
+
+  var best = List<Move>(), best_cost: Cents = 0
+  for cut in @moves[at] {
+    if cut.extra_cost >= 0 { break }
+    if cut.fits(@loads) {
+      if cut.extra_cost < best_cost { (best, best_cost) = ([cut], cut.extra_cost) }
+    } else if cut.keeps_regional_targets(survey, @loads) {
+      offset = @cheapest_offset(cut, best_cost - cut.extra_cost) else continue
+      (best, best_cost) = ([cut, offset], cut.extra_cost + offset.extra_cost)
+    }
+  }
+
+  best
+}
+
+// Takes savings for as long as the targets stay met. It ends since each saving lowers the cost.
+pub fn trim(survey: Survey, plan: [Sample]) -> List<Sample> {
+  proved require survey.allows(plan), precision.meets_all(survey, plan)
+  claim survey.allows(result) and precision.meets_all(survey, result)
+
+  var draft = Draft(survey, plan), has_saved = true
+  while has_saved {
+    has_saved = false
+    for at in 0..plan.size {
+      moves = draft.best_saving(survey, at)
+      if moves.is_empty() { continue }
+      cheaper = draft.plan_after(moves)
+      if precision.meets_all(survey, cheaper) {
+        draft.adopt(survey, cheaper)
+        has_saved = true
+      }
+    }
   }
 
   draft.plan
