@@ -1,5 +1,7 @@
 // The margins of error that a plan of whole numbers gives. This alone decides whether a target is
 // met.
+part proofs/precision
+
 import ./survey { Area, Expectation, Fraction, Percent, Region, Sample, Survey, Target, ZScore }
 
 pub type Confidence = Percent where 50 <= it < 100, "must be a percentage from 50 to 99.99"
@@ -34,26 +36,41 @@ pub fn region_variance(region: Region, expected: Expectation, sample: Sample) ->
 
 fn sampling_factor(sampled: F64, existing: F64) -> F64 { 1.0 / sampled - 1.0 / existing }
 
-fn national_weight(region: Region, all_households: Int) -> Fraction {
-  share = F64(region.households) / F64(all_households)
-  share * share
+fn national_weights(survey: Survey) -> List<Fraction> {
+  claim result.size == survey.regions.size
+
+  all_households = F64(survey.households())
+  survey.regions.map(region => {
+    share = F64(region.households) / all_households
+    share * share
+  })
 }
 
 // The regions that make up an area, and how much of each one's variance goes into the area's.
 pub fn weights(survey: Survey, area: Area) -> List<(Size, F64)> {
   if area is :region(at) { return [(at, 1.0)] }
-  all_households = survey.households()
   var found = List<(Size, F64)>()
-  for at, region in survey.regions { found.push((at, national_weight(region, all_households))) }
+  for at, weight in national_weights(survey) { found.push((at, weight)) }
   found
 }
 
-fn national_variance(survey: Survey, expected: [Expectation], plan: [Sample]) -> F64 {
-  all_households = survey.households()
+fn region_variances(regions: [Region], expected: [Expectation], plan: [Sample]) -> List<F64> {
+  claim result.size == regions.size
+  claim every at, each in result {
+    identical(each, region_variance(regions[at], expected[at], plan[at]))
+  }
+
+  List.filled_by(regions.size, at => region_variance(regions[at], expected[at], plan[at]))
+}
+
+fn weighted_sum(factors: [Fraction], terms: [F64]) -> F64 {
+  claim identical(result, sum_of_first(factors, terms, terms.size))
+
   var total = 0.0
-  for at, region in survey.regions {
-    total += national_weight(region, all_households)
-      * region_variance(region, expected[at], plan[at])
+  for at, term in terms {
+    invariant identical(total, sum_of_first(factors, terms, at))
+
+    total += factors[at] * term
   }
 
   total
@@ -62,7 +79,8 @@ fn national_variance(survey: Survey, expected: [Expectation], plan: [Sample]) ->
 pub fn variance(survey: Survey, indicator: Size, area: Area, plan: [Sample]) -> F64 {
   expected = survey.indicators[indicator].by_region
   match area {
-    :national => national_variance(survey, expected, plan)
+    :national =>
+      weighted_sum(national_weights(survey), region_variances(survey.regions, expected, plan))
     :region(at) => region_variance(survey.regions[at], expected[at], plan[at])
   }
 }
@@ -94,4 +112,15 @@ pub fn max_variance(survey: Survey, target: Target) -> F64 {
 // A target's variance over the most that it may have. It's above 1 when the target is missed.
 pub fn load(survey: Survey, target: Target, plan: [Sample]) -> F64 {
   (unrounded_margin(survey, target.indicator, target.area, plan) / F64(target.limit.units)).powi(2)
+}
+
+// If any allowed plan meets a target then so does the largest, so no target is wrongly refused.
+pub proof fn largest_plan_is_best(survey: Survey, target: Target, plan: [Sample]) {
+  require survey.targets.has(target), survey.allows(plan)
+  claim if meets(survey, target, plan) returns true
+      and meets(survey, target, survey.largest_plan()) returns is_met {
+    is_met
+  }
+
+  larger_plan_meets(survey, target, plan, survey.largest_plan())
 }

@@ -20,6 +20,10 @@ pub const smallest_sample = Sample { villages: 2, per_village: 1 }
 
 pub fn Sample.households(self) -> Int { @villages * @per_village }
 
+pub spec fn Sample.is_within(self, other: Sample) -> Bool {
+  @villages <= other.villages and @per_village <= other.per_village
+}
+
 pub data Region {
   name: Text,
   villages: VillageCount,
@@ -41,10 +45,7 @@ pub fn Region.allows(self, sample: Sample) -> Bool {
 }
 
 pub fn Region.largest_sample(self) -> Sample {
-  claim every sample: Sample {
-    @allows(sample)
-      == (sample.villages <= result.villages and sample.per_village <= result.per_village)
-  }
+  claim every sample: Sample { @allows(sample) == sample.is_within(result) }
 
   village_size = @households / @villages
   Sample {
