@@ -71,6 +71,11 @@ pub fn Region.cost(self, sample: Sample) -> Cents {
 
 pub fn Region.response_rate(self) -> F64 { F64(10_000 - @nonresponse.units) / 10_000.0 }
 
+// This is rounded down for display. Margins use the exact response rate.
+pub fn Region.expected_responses(self, sample: Sample) -> Int {
+  sample.households() * (10_000 - @nonresponse.units) / 10_000
+}
+
 // What's expected of one indicator in one region. `icc` is the intracluster correlation, which is 0
 // if neighbors are no more alike than strangers, and 1 if a whole village gives the same answer.
 pub data Expectation { rate: Fraction, icc: Fraction }

@@ -1,0 +1,144 @@
+// Puts a plan, or a refusal, into words and tables.
+import unicode
+import ./allocation { Allocation, Unreachable }
+import ./precision
+import ./survey { Area, Cents, Percent, Sample, Survey }
+
+pub fn plan(survey: Survey, found: Allocation, confidence: Percent) -> Text {
+  level = confidence.text().without_trailing_zeros()
+  sections = [
+    "Sample sizes\n{sample_table(survey, found.plan)}",
+    "Costs\n{cost_table(survey, found.plan)}{cost_bound(survey, found)}",
+    "Margins of error, in points, at {level}% confidence\n{margin_table(survey, found.plan)}",
+  ]
+  sections.join("\n")
+}
+
+pub fn refusal(survey: Survey, unreachable: Unreachable) -> Text {
+  largest = survey.largest_plan()
+  var rows: List<List<Text>> = [["Indicator", "Area", "Limit", "Best possible"]]
+  for target in unreachable.targets {
+    rows.push([
+      survey.indicators[target.indicator].name,
+      area_name(survey, target.area),
+      points(target.limit),
+      points(precision.margin(survey, target.indicator, target.area, largest)),
+    ])
+  }
+
+  "Refused: even the largest allowed sample misses these targets.\n"
+    + lay_out(rows, name_columns: 2)
+    + "Widen each limit to at least its best possible margin, or raise any caps on the sample."
+}
+
+fn sample_table(survey: Survey, samples: [Sample]) -> Text {
+  var rows: List<List<Text>> = [
+    ["Region", "Villages", "Per village", "Households", "Expected responses"],
+  ]
+  var villages = 0, households = 0, all_responses = 0
+  for at, region in survey.regions {
+    sample = samples[at]
+    responses = region.expected_responses(sample)
+    rows.push([
+      region.name,
+      sample.villages.with_commas(),
+      sample.per_village.with_commas(),
+      sample.households().with_commas(),
+      responses.with_commas(),
+    ])
+    villages += sample.villages
+    households += sample.households()
+    all_responses += responses
+  }
+
+  rows.push([
+    "Total",
+    villages.with_commas(),
+    "",
+    households.with_commas(),
+    all_responses.with_commas(),
+  ])
+  lay_out(rows, name_columns: 1)
+}
+
+fn cost_table(survey: Survey, samples: [Sample]) -> Text {
+  var rows: List<List<Text>> = [["Region", "Travel", "Interviews", "Total"]]
+  var all_travel: Cents = 0, all_interviews: Cents = 0
+  for at, region in survey.regions {
+    travel = region.travel_cost(samples[at])
+    interviews = region.interview_cost(samples[at])
+    rows.push([
+      region.name,
+      money(survey, travel),
+      money(survey, interviews),
+      money(survey, region.cost(samples[at])),
+    ])
+    all_travel += travel
+    all_interviews += interviews
+  }
+
+  rows.push([
+    "Total",
+    money(survey, all_travel),
+    money(survey, all_interviews),
+    money(survey, survey.cost(samples)),
+  ])
+  lay_out(rows, name_columns: 1)
+}
+
+fn cost_bound(survey: Survey, found: Allocation) -> Text {
+  excess = F64(survey.cost(found.plan)) / found.lower_bound.ceil() - 1.0
+  percent = (excess * 10_000.0).ceil() / 100.0
+  "This is at most {percent.to_fixed(2)}% above the cheapest plan that meets the targets.\n"
+}
+
+// Every indicator is listed for every area, whether or not it has a target there.
+fn margin_table(survey: Survey, samples: [Sample]) -> Text {
+  limits = Map.of(survey.targets, target => ((target.indicator, target.area), target.limit))
+  var areas: List<Area> = [:national]
+  for at in 0..survey.regions.size { areas.push(:region(at)) }
+
+  var rows: List<List<Text>> = [["Indicator", "Area", "Margin", "Limit"]]
+  for at, indicator in survey.indicators {
+    for area in areas {
+      limit = if limits.get((at, area)) is some(given) { points(given) } else { "none" }
+      rows.push([
+        indicator.name,
+        area_name(survey, area),
+        points(precision.margin(survey, at, area, samples)),
+        limit,
+      ])
+    }
+  }
+
+  lay_out(rows, name_columns: 2)
+}
+
+fn area_name(survey: Survey, area: Area) -> Text {
+  match area {
+    :national => "national"
+    :region(at) => survey.regions[at].name
+  }
+}
+
+fn points(margin: Percent) -> Text { "±{margin}" }
+
+// Decimals are shown only if some price has them, since shillings have none.
+fn money(survey: Survey, cost: Cents) -> Text {
+  whole = (cost / 100).text().with_commas()
+  has_decimals = survey.regions.any(
+    region => region.village_cost.units % 100 != 0 or region.household_cost.units % 100 != 0
+  )
+  if has_decimals { "{whole}.{Int(cost % 100).zero_pad(2)}" } else { whole }
+}
+
+// Names go on the left of their columns, and numbers on the right.
+fn lay_out(rows: [List<Text>], name_columns: Int) -> Text {
+  alignments = List.filled_by(rows[0].size, at => if at < name_columns {
+    unicode.Align.left
+  } else {
+    unicode.Align.right
+  })
+
+  unicode.format_table(rows, alignments)
+}
