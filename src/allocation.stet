@@ -5,7 +5,8 @@ import ./relaxation
 import ./rounding
 import ./survey { Sample, Survey, Target }
 
-pub data Allocation { plan: List<Sample>, lower_bound: F64 }
+// The bound and the pulls come from the fractional plan.
+pub data Allocation { plan: List<Sample>, lower_bound: F64, pulls: List<relaxation.Pull> }
 
 // The targets that even the largest allowed sample misses.
 pub data Unreachable { targets: List<Target> }
@@ -43,5 +44,5 @@ pub fn allocate(survey: Survey) -> Allocation {
   rounded =
     List.filled_by(survey.regions.size, at => rounding.round(survey.regions[at], ideal.samples[at]))
   plan = draft.trim(survey, draft.repair(survey, rounded))
-  Allocation { plan, lower_bound: ideal.lower_bound }
+  Allocation { plan, lower_bound: ideal.lower_bound, pulls: ideal.pulls }
 }

@@ -44,6 +44,11 @@ test "a plan that was worked out by hand" with scenarios {
     nets       Teso      ±10.00  ±10.00
     nets       Ssese      ±0.00  ±10.00
 
+    Targets that drive the budget
+    Indicator  Area   Limit  Share of cost  Widened to  Would save
+    nets       Teso  ±10.00          89.9%      ±11.00    1,282.00
+    The minimum of two villages in each region takes 10.1%.
+
     """
   with_tool(() => { expect run_command(arguments) == CommandResult { stdout } })
 }

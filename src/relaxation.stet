@@ -16,8 +16,12 @@ const min_price = 1e-30
 
 pub data FractionalSample { villages: F64, per_village: F64 }
 
+// How hard a target pushes a region's sample up: the price of the variance that's left there.
+pub data Pull { target: Size, region: Size, strength: F64 }
+
 pub data Relaxation {
   samples: List<FractionalSample>,
+  pulls: List<Pull>,
   lower_bound: F64,  // No allowed plan that meets the targets costs fewer cents than this.
 }
 
@@ -102,6 +106,17 @@ fn best_samples(
   List.filled_by(regions.size, at => best_sample(regions[at], priced[at]))
 }
 
+fn pulls_of(constraints: [Constraint], prices: [F64], samples: [FractionalSample]) -> List<Pull> {
+  var pulls = List<Pull>()
+  for target, constraint in constraints {
+    for (region, curve) in constraint.terms {
+      pulls.push(Pull { target, region, strength: prices[target] * curve.at(samples[region]) })
+    }
+  }
+
+  pulls
+}
+
 // The largest plan has to meet every target, or else prices would rise without end.
 pub fn solve(survey: Survey) -> Relaxation {
   constraints = survey.targets.map(target => Constraint(survey, target))
@@ -122,7 +137,8 @@ pub fn solve(survey: Survey) -> Relaxation {
     if is_settled or round == max_rounds {
       // This is the Lagrangian dual, which is a lower bound at any prices.
       rounding_error = 1e-12 * (total + prices.sum())
-      return Relaxation { samples, lower_bound: total + penalty - rounding_error }
+      pulls = pulls_of(constraints, prices, samples)
+      return Relaxation { samples, pulls, lower_bound: total + penalty - rounding_error }
     }
 
     for target, load in loads {

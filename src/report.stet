@@ -1,6 +1,7 @@
 // Puts a plan, or a refusal, into words and tables.
 import unicode
 import ./allocation { Allocation, Unreachable }
+import ./drivers { Drivers }
 import ./precision
 import ./survey { Area, Cents, Percent, Sample, Survey }
 
@@ -10,6 +11,7 @@ pub fn plan(survey: Survey, found: Allocation, confidence: Percent) -> Text {
     "Sample sizes\n{sample_table(survey, found.plan)}",
     "Costs\n{cost_table(survey, found.plan)}{cost_bound(survey, found)}",
     "Margins of error, in points, at {level}% confidence\n{margin_table(survey, found.plan)}",
+    "Targets that drive the budget\n{driver_table(survey, drivers.find(survey, found))}",
   ]
   sections.join("\n")
 }
@@ -113,6 +115,36 @@ fn margin_table(survey: Survey, samples: [Sample]) -> Text {
 
   lay_out(rows, name_columns: 2)
 }
+
+fn driver_table(survey: Survey, found: Drivers) -> Text {
+  var rows: List<List<Text>> = [
+    ["Indicator", "Area", "Limit", "Share of cost", "Widened to", "Would save"],
+  ]
+  for driver in found.largest {
+    rows.push([
+      survey.indicators[driver.target.indicator].name,
+      area_name(survey, driver.target.area),
+      points(driver.target.limit),
+      percentage(driver.share),
+      points(driver.wider_limit),
+      money(survey, driver.saving),
+    ])
+  }
+
+  var text: Text = if found.largest.is_empty() {
+    "None stands out.\n"
+  } else {
+    lay_out(rows, name_columns: 2)
+  }
+
+  if found.others_share >= drivers.min_share {
+    text += "Other targets take {percentage(found.others_share)} of the cost.\n"
+  }
+
+  text + "The minimum of two villages in each region takes {percentage(found.minimum_share)}.\n"
+}
+
+fn percentage(share: F64) -> Text { "{(share * 100.0).to_fixed(1)}%" }
 
 fn area_name(survey: Survey, area: Area) -> Text {
   match area {

@@ -1,0 +1,66 @@
+// Which targets the budget goes to, and what loosening each would save.
+import ./allocation { Allocation }
+import ./survey { Cents, Limit, Percent, Survey, Target, smallest_sample }
+
+// Each one that's listed takes a whole new plan to work out its saving.
+const max_listed = 10
+
+// A smaller share would be printed as 0.0%.
+pub const min_share = 0.0005
+
+pub data Driver { target: Target, share: F64, wider_limit: Limit, saving: Cents }
+
+// The shares are fractions of the plan's cost, and add up to 1.
+pub data Drivers { largest: List<Driver>, others_share: F64, minimum_share: F64 }
+
+pub fn find(survey: Survey, found: Allocation) -> Drivers {
+  cost = survey.cost(found.plan)
+  shares = costs_by_target(survey, found).map(part => part / F64(cost))
+  var largest = List<Driver>(), others_share = 0.0
+  for at in List.filled_by(shares.size, at => at).sorted_by(at => -shares[at]) {
+    if largest.size < max_listed and shares[at] >= min_share {
+      target = survey.targets[at]
+      wider_limit = widen(target.limit)
+      largest.push(Driver {
+        target,
+        share: shares[at],
+        wider_limit,
+        saving: saving_with(survey, at, wider_limit, cost),
+      })
+    } else {
+      others_share += shares[at]
+    }
+  }
+
+  minimum = survey.cost(List.filled(survey.regions.size, smallest_sample))
+  Drivers { largest, others_share, minimum_share: F64(minimum) / F64(cost) }
+}
+
+// What a region costs beyond the smallest sample is split by how hard each target pulls on it.
+fn costs_by_target(survey: Survey, found: Allocation) -> List<F64> {
+  var total_pull = List.filled(survey.regions.size, 0.0)
+  for pull in found.pulls { total_pull[pull.region] += pull.strength }
+
+  var costs = List.filled(survey.targets.size, 0.0)
+  for pull in found.pulls {
+    region = survey.regions[pull.region]
+    beyond_minimum = region.cost(found.plan[pull.region]) - region.cost(smallest_sample)
+    costs[pull.target] += F64(beyond_minimum) * pull.strength / total_pull[pull.region]
+  }
+
+  costs
+}
+
+// A tenth wider, rounded up, and still a limit that the user could enter.
+fn widen(limit: Limit) -> Limit { min(Percent.units((limit.units * 11).ceil_div(10)), 99.99) }
+
+fn saving_with(survey: Survey, target: Size, wider_limit: Limit, cost: Cents) -> Cents {
+  var targets = copy survey.targets
+  targets[target].limit = wider_limit
+  other = allocation.allocate(Survey { ..survey, targets }) catch _ {
+    panic("a wider limit is no harder to meet")
+  }
+
+  // The search may end at a dearer plan, but the present one meets the wider limit too.
+  cost - min(survey.cost(other.plan), cost)
+}
