@@ -118,3 +118,22 @@ test "the repair succeeds from the smallest plan" {
   ])
   expect model_meets_all(survey, draft.repair(survey, [sample(2, 1), sample(2, 1)]))
 }
+
+// With no fee for a move, this takes tens of millions of them.
+test "a huge sample is repaired and trimmed in long steps" {
+  vast = Region { ..region(1_000_000_000, 1_000_000_000), nonresponse: 50 }
+  survey = survey_of([vast, Region { ..vast, village_cost: 900 }], 0.5, 0.1, [
+    Target { indicator: 0, area: :national, limit: 0.01 },
+  ])
+  plan = draft.trim(survey, draft.repair(survey, [sample(2, 1), sample(900_000_000, 1)]))
+  expect model_meets_all(survey, plan)
+  expect F64(survey.cost(plan)) <= allocate(survey).lower_bound * 1.01
+}
+
+test "the plan is still cheap when nearly all of the room goes to a region that's fully visited" {
+  regions = [region(50, 1_000_000), region(10_000, 10_000)]
+  survey = survey_of(regions, 0.5, 1.0, [Target { indicator: 0, area: :national, limit: 0.05 }])
+  found = allocate(survey)
+  expect found.plan[0] == sample(50, 1)
+  expect F64(survey.cost(found.plan)) <= found.lower_bound * 1.005
+}

@@ -17,6 +17,9 @@ type Draft {
   loads: List<F64>,
   stakes: List<List<Stake>>,  // by region
   moves: List<List<Move>>,    // by region, cheapest first
+
+  // A move has to be worth this much, or a huge sample would be changed in millions of tiny steps.
+  move_fee: Cents,
 }
 
 spec fn Move.is_allowed(self, survey: Survey) -> Bool {
@@ -43,7 +46,13 @@ fn Draft.new(survey: Survey, plan: [Sample]) -> Draft {
 
   stakes = stakes_of(survey)
   moves = List.filled_by(plan.size, at => moves_from(survey, at, plan[at], stakes[at]))
-  Draft { plan, loads: loads_of(survey, plan), stakes, moves }
+  Draft {
+    plan,
+    loads: loads_of(survey, plan),
+    stakes,
+    moves,
+    move_fee: survey.cost(plan) / 1_000_000,
+  }
 }
 
 fn stakes_of(survey: Survey) -> List<List<Stake>> {
@@ -127,7 +136,7 @@ fn Draft.best_repair(self) -> Move? {
   for moves in @moves {
     for move in moves {
       if move.extra_cost <= 0 { continue }
-      value = move.relief(@loads) / F64(move.extra_cost)
+      value = move.relief(@loads) / F64(move.extra_cost + @move_fee)
       if value > best_value { (best, best_value) = (move, value) }
     }
   }
@@ -181,6 +190,7 @@ fn Draft.cheapest_offset(self, cut: Move, budget: Cents) -> Move? {
 }
 
 // The cut in one region that saves the most, with its offset if it needs one. It may be no moves.
+// A cut that only takes away is free of the fee, so that nothing spare is left in the plan.
 fn Draft.best_saving(self, survey: Survey, at: Size) -> List<Move> {
   proved require @is_allowed(survey)
   claim all_allowed(survey, result)
@@ -189,9 +199,12 @@ fn Draft.best_saving(self, survey: Survey, at: Size) -> List<Move> {
   for cut in @moves[at] {
     if cut.extra_cost >= 0 { break }
     if cut.fits(@loads) {
-      if cut.extra_cost < best_cost { (best, best_cost) = ([cut], cut.extra_cost) }
+      is_worthwhile = cut.extra_cost < -@move_fee or cut.sample.is_within(@plan[at])
+      if is_worthwhile and cut.extra_cost < best_cost {
+        (best, best_cost) = ([cut], cut.extra_cost)
+      }
     } else if cut.keeps_regional_targets(survey, @loads) {
-      offset = @cheapest_offset(cut, best_cost - cut.extra_cost) else continue
+      offset = @cheapest_offset(cut, min(best_cost, -@move_fee) - cut.extra_cost) else continue
       (best, best_cost) = ([cut, offset], cut.extra_cost + offset.extra_cost)
     }
   }

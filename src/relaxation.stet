@@ -6,7 +6,7 @@
 import ./precision
 import ./survey { Region, Survey, Target }
 
-const tolerance = 1e-7
+const tolerance = 1e-10
 
 // Targets that nearly tie settle slowly. Stopping early only leaves more for the repair to do.
 const max_rounds = 5000
@@ -117,10 +117,27 @@ fn pulls_of(constraints: [Constraint], prices: [F64], samples: [FractionalSample
   pulls
 }
 
+// Chromy multiplies a price by its load squared. That crawls if most of the load comes from regions
+// that can grow no more, so the exponent rises for as long as the price moves in one direction.
+type Stride { exponent: F64 = 2.0, is_rising: Bool = true }
+
+fn Stride.next_factor(edit self, load: F64) -> F64 {
+  is_rising = load > 1.0
+  @exponent = if is_rising == @is_rising {
+    min(@exponent * 1.2, 1e10)
+  } else {
+    max(@exponent / 4.0, 2.0)
+  }
+
+  @is_rising = is_rising
+  load.pow(@exponent).clamp(0.25, 4.0)
+}
+
 // The largest plan has to meet every target, or else prices would rise without end.
 pub fn solve(survey: Survey) -> Relaxation {
   constraints = survey.targets.map(target => Constraint(survey, target))
   var prices = List.filled(constraints.size, 1.0), round = 0
+  var strides = List.filled(constraints.size, Stride {})
   loop {
     samples = best_samples(survey.regions, constraints, prices)
     loads = constraints.map(constraint => constraint.load(samples))
@@ -142,7 +159,7 @@ pub fn solve(survey: Survey) -> Relaxation {
     }
 
     for target, load in loads {
-      prices[target] = max(prices[target] * load * load, min_price)
+      prices[target] = max(prices[target] * strides[target].next_factor(load), min_price)
     }
   }
 }

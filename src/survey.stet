@@ -20,7 +20,7 @@ pub const smallest_sample = Sample { villages: 2, per_village: 1 }
 
 pub fn Sample.households(self) -> Int { @villages * @per_village }
 
-pub spec fn Sample.is_within(self, other: Sample) -> Bool {
+pub fn Sample.is_within(self, other: Sample) -> Bool {
   @villages <= other.villages and @per_village <= other.per_village
 }
 
