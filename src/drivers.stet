@@ -32,7 +32,7 @@ pub fn find(survey: Survey, found: Allocation) -> Drivers {
     }
   }
 
-  minimum = survey.cost(List.filled(survey.regions.size, smallest_sample))
+  minimum = survey.cost(survey.smallest_plan())
   Drivers { largest, others_share, minimum_share: F64(minimum) / F64(cost) }
 }
 

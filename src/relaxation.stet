@@ -138,6 +138,7 @@ pub fn solve(survey: Survey) -> Relaxation {
   constraints = survey.targets.map(target => Constraint(survey, target))
   var prices = List.filled(constraints.size, 1.0), round = 0
   var strides = List.filled(constraints.size, Stride {})
+  var lower_bound = F64(survey.cost(survey.smallest_plan()))
   loop {
     samples = best_samples(survey.regions, constraints, prices)
     loads = constraints.map(constraint => constraint.load(samples))
@@ -149,13 +150,15 @@ pub fn solve(survey: Survey) -> Relaxation {
       imbalance += prices[target] * (load - 1.0).abs()
     }
 
+    // This is the Lagrangian dual, which is a lower bound at any prices.
+    rounding_error = 1e-12 * (total + prices.sum())
+    lower_bound = max(lower_bound, total + penalty - rounding_error)
+
     is_settled = imbalance <= tolerance * total and loads.all(load => load <= 1.0 + tolerance)
     round += 1
     if is_settled or round == max_rounds {
-      // This is the Lagrangian dual, which is a lower bound at any prices.
-      rounding_error = 1e-12 * (total + prices.sum())
       pulls = pulls_of(constraints, prices, samples)
-      return Relaxation { samples, pulls, lower_bound: total + penalty - rounding_error }
+      return Relaxation { samples, pulls, lower_bound }
     }
 
     for target, load in loads {

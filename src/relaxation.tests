@@ -45,3 +45,9 @@ test "if half of the households don't respond, twice as many are approached" {
   found = solve(survey_of([Region { ..huge(), nonresponse: 50 }], 0.5, 0.0, [five_points]))
   expect (found.samples[0].villages * found.samples[0].per_village).is_near(2.0 * 384.16, 0.01)
 }
+
+test "the bound is the smallest plan's cost when that plan is enough" {
+  cheap = Region { ..huge(), village_cost: 0, household_cost: 0.01 }
+  expect solve(survey_of([cheap], 0.5, 0.1, [Target { ..five_points, limit: 99 }])).lower_bound
+    == 2.0
+}

@@ -113,6 +113,8 @@ pub spec fn Survey.allows(self, plan: [Sample]) -> Bool {
   plan.size == @regions.size and every at, sample in plan { @regions[at].allows(sample) }
 }
 
+pub fn Survey.smallest_plan(self) -> List<Sample> { List.filled(@regions.size, smallest_sample) }
+
 pub fn Survey.largest_plan(self) -> List<Sample> {
   claim @allows(result)
 
