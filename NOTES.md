@@ -13,3 +13,12 @@
 4. If even the largest allowed sample misses a target, we get no plan and are told each such target. We're never refused a target that some plan could meet.
 5. The budget is exactly what the plan's villages and households cost.
 6. We don't pay for a village or an interview that the targets don't need.
+
+## Other rules that a user would notice
+- Names of columns, regions and indicators are matched without regard to case or surrounding spaces. No region may be named `*` or `national`.
+- An unknown column is refused, apart from `notes`. So is a second row for the same region, or for the same indicator and region, and a file with no rows.
+- A region with fewer than two villages, or fewer households than villages, is refused as bad input.
+- A rate of 0% or 100% is refused, since any sample would seem to measure it exactly. So are 100% nonresponse, a margin of 0% or 100%, and a household cost of 0. Travel may be free.
+- Counts go up to a billion and prices up to a trillion, and both may have commas between thousands. Prices and percentages have at most two decimals.
+- A cap that's above what exists has no effect.
+- Costs show decimals only if some price has them. Expected responses are shown rounded down, though margins use the exact figure.
