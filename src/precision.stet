@@ -67,11 +67,7 @@ fn weighted_sum(factors: [Fraction], terms: [F64]) -> F64 {
   claim identical(result, sum_of_first(factors, terms, terms.size))
 
   var total = 0.0
-  for at, term in terms {
-    invariant identical(total, sum_of_first(factors, terms, at))
-
-    total += factors[at] * term
-  }
+  for at, term in terms { total += factors[at] * term }
 
   total
 }

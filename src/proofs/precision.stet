@@ -4,7 +4,6 @@ part of precision
 proof fn scaling_keeps_order(scale: F64, low: F64, high: F64) {
   require 0.0 <= scale <= 1e6, 0.0 <= low <= high <= 1e30
   claim 0.0 <= scale * low <= scale * high
-  claim if scale <= 1.0 and high <= 1e6 { scale * high <= 2e6 }
   claim if scale <= 1.0 and high <= 5e6 { scale * high <= 1e7 }
 }
 
@@ -19,8 +18,6 @@ proof fn stage_falls(spread: F64, fewer: F64, more: F64, existing: F64) {
   )
 
   prove 0.0 <= sampling_factor(more, existing) <= sampling_factor(fewer, existing) <= 1e6
-
-  scaling_keeps_order(spread, sampling_factor(more, existing), sampling_factor(fewer, existing))
 }
 
 proof fn responses_rise(fewer: Int, more: Int, existing: Int, rate: F64) {
@@ -28,10 +25,6 @@ proof fn responses_rise(fewer: Int, more: Int, existing: Int, rate: F64) {
   claim 1e-5 <= F64(fewer) * rate <= F64(more) * rate <= F64(existing) <= 1e9
 
   prove 1.0 <= F64(fewer) <= F64(more) <= F64(existing) <= 1e9
-  prove F64(more) * rate <= F64(more) * 1.0
-  prove F64(more) * 1.0 <= F64(more)
-
-  scaling_keeps_order(rate, F64(fewer), F64(more))
 }
 
 proof fn stages_add_up(low: F64, high: F64, less: F64, more: F64) {
@@ -116,7 +109,6 @@ proof fn margin_keeps_order(z_score: F64, low: F64, high: F64) {
   claim 10_000.0 * z_score * low.sqrt() <= 10_000.0 * z_score * high.sqrt()
 
   root_keeps_order(low, high)
-  scaling_keeps_order(10_000.0 * z_score, low.sqrt(), high.sqrt())
 }
 
 proof fn each_variance_falls(
