@@ -41,6 +41,23 @@ fn load_survey(options: Options) -> Survey {
 }
 
 fn main() -> u8 {
+  // Success means that all of the report was written, for the planner's plan, and nothing else was.
+  claim if result == 0 {
+    any load_survey(_) returned survey {
+      any allocation.allocate(planned) returned found {
+        any report.plan(described, shown, _) returned text {
+          identical(planned, survey)
+            and identical(described, survey)
+            and identical(shown, found)
+            and io.printed() == text.bytes
+        }
+      }
+    }
+  }
+
+  // A refusal never comes with a plan, or looks like success.
+  claim if report.refusal called { result == refused and io.printed() == "".bytes }
+
   options = cli.read<Options>("allocate") catch e { return cli.report(e) }
   survey = load_survey(options) catch e {
     return io.report(bad_input, "allocate: {system.unquoted_line(e.message)}")
