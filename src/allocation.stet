@@ -25,6 +25,22 @@ pub fn allocate(survey: Survey) -> Allocation {
     }
   }
 
+  // No margin that's printed is above its limit.
+  claim if succeeds {
+    every target in survey.targets {
+      if precision.margin(survey, target.indicator, target.area, result.plan) returns printed {
+        printed <= target.limit
+      }
+    }
+  }
+
+  // A target is refused exactly when its limit is below the best possible margin that's printed.
+  claim every target in survey.targets {
+    if precision.margin(survey, target.indicator, target.area, survey.largest_plan()) returns best {
+      (fails Unreachable(refusal) and refusal.targets.has(target)) == (target.limit < best)
+    }
+  }
+
   // No team is sent to a village or a household that doesn't exist.
   claim if succeeds {
     every at, region in survey.regions {

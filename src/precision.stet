@@ -2,7 +2,9 @@
 // met.
 part proofs/precision
 
-import ./survey { Area, Expectation, Fraction, Percent, Region, Sample, Survey, Target, ZScore }
+import ./survey {
+  Area, Expectation, Fraction, Limit, Percent, Region, Sample, Survey, Target, ZScore,
+}
 
 pub type Confidence = Percent where 50 <= it < 100, "must be a percentage from 50 to 99.99"
 
@@ -86,10 +88,21 @@ fn unrounded_margin(survey: Survey, indicator: Size, area: Area, plan: [Sample])
   10_000.0 * survey.z_score * variance(survey, indicator, area, plan).sqrt()
 }
 
-// This rounds up, so a target is met exactly when the margin that's printed is within its limit.
+// The margin that's printed.
 pub fn margin(survey: Survey, indicator: Size, area: Area, plan: [Sample]) -> Percent {
-  units = unrounded_margin(survey, indicator, area, plan).ceil().to_int()
-  Percent.units(units else panic("an allowed plan has a finite margin"))
+  // It's rounded up, so a limit is met exactly when this is within it.
+  claim every limit: Limit {
+    meets(survey, Target { indicator, area, limit }, plan) == (result <= limit)
+  }
+
+  Percent.units(round_up(unrounded_margin(survey, indicator, area, plan)))
+}
+
+fn round_up(units: F64) -> Int {
+  claim every limit in 1..10_000 { (units <= F64(limit)) == (result <= limit) }
+
+  whole = units.to_int() else panic("an allowed plan has a finite margin")
+  if units <= F64(whole) { whole } else { whole + 1 }
 }
 
 pub fn meets(survey: Survey, target: Target, plan: [Sample]) -> Bool {
@@ -97,6 +110,8 @@ pub fn meets(survey: Survey, target: Target, plan: [Sample]) -> Bool {
 }
 
 pub fn meets_all(survey: Survey, plan: [Sample]) -> Bool {
+  claim result == every target in survey.targets { meets(survey, target, plan) }
+
   survey.targets.all(target => meets(survey, target, plan))
 }
 
@@ -119,4 +134,15 @@ pub proof fn largest_plan_is_best(survey: Survey, target: Target, plan: [Sample]
   }
 
   larger_plan_meets(survey, target, plan, survey.largest_plan())
+}
+
+// No allowed plan meets a limit that's below what a refusal prints as the best possible margin.
+pub proof fn best_margin_is_unbeaten(survey: Survey, target: Target, plan: [Sample]) {
+  require survey.targets.has(target), survey.allows(plan)
+  claim if meets(survey, target, plan) returns true
+      and margin(survey, target.indicator, target.area, survey.largest_plan()) returns best {
+    best <= target.limit
+  }
+
+  largest_plan_is_best(survey, target, plan)
 }
