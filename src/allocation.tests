@@ -1,60 +1,21 @@
 import ./fixtures { Scale, country, random_survey, region, sample, survey_of, tiny }
+import ./model
 import ./survey { Region }
-
-// A plain model, which calls nothing of the program's. Its variance is in Cochran's form, from the
-// variance of village means and the variance inside a village.
-fn model_meets(survey: Survey, target: Target, plan: [Sample]) -> Bool {
-  var households = 0.0, variance_of_total = 0.0
-  for at, place in survey.regions {
-    if target.area is :region(other) and other != at { continue }
-    expected = survey.indicators[target.indicator].by_region[at]
-    size = F64(place.households) / F64(place.villages)
-    inside = expected.rate * (1.0 - expected.rate) * (1.0 - expected.icc)
-    of_means = expected.rate * (1.0 - expected.rate) * expected.icc + inside / size
-    n = F64(plan[at].villages)
-    m = F64(plan[at].per_village) * (1.0 - F64(place.nonresponse.units) / 10_000.0)
-    variance = (1.0 - n / F64(place.villages)) * of_means / n + (1.0 - m / size) * inside / (n * m)
-    households += F64(place.households)
-    variance_of_total += F64(place.households).powi(2) * variance
-  }
-
-  survey.z_score * variance_of_total.sqrt() / households <= F64(target.limit.units) / 10_000.0
-}
-
-fn model_meets_all(survey: Survey, plan: [Sample]) -> Bool {
-  survey.targets.all(target => model_meets(survey, target, plan))
-}
-
-fn every_plan(regions: [Region]) -> List<List<Sample>> {
-  last = regions.last() else return [[]]
-  var plans = List<List<Sample>>()
-  for start in every_plan(regions[..regions.size - 1]) {
-    for n in 2..=last.villages {
-      for m in 1..=last.households / last.villages {
-        if n <= (last.max_villages else n) and m <= (last.max_per_village else m) {
-          plans.push(start + [sample(n, m)])
-        }
-      }
-    }
-  }
-
-  plans
-}
 
 test "tiny surveys agree with trying every plan" {
   var planned = 0, refused = 0, beaten = 0
   for seed in 0..400 {
     survey = random_survey(seed, tiny)
-    plans = every_plan(survey.regions)
+    plans = model.every_plan(survey.regions)
     found = allocate(survey) catch e {
       expect not e.targets.is_empty()
       expect e.targets
-        == survey.targets.filter(target => not plans.any(plan => model_meets(survey, target, plan)))
+        == survey.targets.filter(target => not plans.any(plan => model.meets(survey, target, plan)))
       refused += 1
       continue
     }
 
-    good = plans.filter(plan => model_meets_all(survey, plan))
+    good = plans.filter(plan => model.meets_all(survey, plan))
     cheapest = try good.map(plan => survey.cost(plan)).min()
     expect good.has(found.plan)
     expect found.lower_bound <= F64(cheapest)
@@ -70,23 +31,13 @@ test "tiny surveys agree with trying every plan" {
 test "a plan of a real size meets its targets, with no village or interview to spare" {
   survey = random_survey(each(0..200), country)
   found = allocate(survey) catch _ {
-    expect not model_meets_all(survey, survey.largest_plan())
+    expect not model.meets_all(survey, survey.largest_plan())
     return
   }
 
-  expect model_meets_all(survey, found.plan)
+  expect model.meets_all(survey, found.plan)
   expect found.lower_bound <= F64(survey.cost(found.plan)) <= found.lower_bound * 1.05
-  for at, chosen in found.plan {
-    for (n, m) in [
-      (chosen.villages - 1, Int(chosen.per_village)),
-      (Int(chosen.villages), chosen.per_village - 1),
-    ] {
-      if n < 2 or m < 1 { continue }
-      var smaller = copy found.plan
-      smaller[at] = sample(n, m)
-      expect not model_meets_all(survey, smaller)
-    }
-  }
+  for smaller in model.one_step_smaller(found.plan) { expect not model.meets_all(survey, smaller) }
 }
 
 // The search is local, so a distant sample that happens to round well can be a little cheaper.
@@ -97,7 +48,7 @@ test "in a single region of a real size, no sample that's 1% cheaper meets the t
   for m in 1..=largest.per_village {
     affordable = Int(survey.cost(found.plan) * 99 / 100 / (survey.cost([sample(2, m)]) / 2))
     if affordable >= 2 {
-      expect not model_meets_all(survey, [sample(min(affordable, largest.villages), m)])
+      expect not model.meets_all(survey, [sample(min(affordable, largest.villages), m)])
     }
   }
 }
@@ -116,7 +67,7 @@ test "the repair succeeds from the smallest plan" {
   survey = survey_of([region(900, 90_000), region(50, 4000)], 0.5, 0.1, [
     Target { indicator: 0, area: :national, limit: 2 },
   ])
-  expect model_meets_all(survey, draft.repair(survey, [sample(2, 1), sample(2, 1)]))
+  expect model.meets_all(survey, draft.repair(survey, [sample(2, 1), sample(2, 1)]))
 }
 
 // With no fee for a move, this takes tens of millions of them.
@@ -126,7 +77,7 @@ test "a huge sample is repaired and trimmed in long steps" {
     Target { indicator: 0, area: :national, limit: 0.01 },
   ])
   plan = draft.trim(survey, draft.repair(survey, [sample(2, 1), sample(900_000_000, 1)]))
-  expect model_meets_all(survey, plan)
+  expect model.meets_all(survey, plan)
   expect F64(survey.cost(plan)) <= allocate(survey).lower_bound * 1.01
 }
 

@@ -1,0 +1,65 @@
+// A plain model for the other modules' tests. It calls nothing of the program's.
+import ./fixtures { sample }
+import ./survey { Area, Region, Sample, Survey, Target }
+
+// In percentage points, and not rounded. The variance is in Cochran's form, from the variance of
+// village means and the variance inside a village.
+pub fn margin(survey: Survey, indicator: Int, area: Area, plan: [Sample]) -> F64 {
+  var households = 0.0, variance_of_total = 0.0
+  for at, place in survey.regions {
+    if area is :region(other) and other != at { continue }
+    expected = survey.indicators[indicator].by_region[at]
+    size = F64(place.households) / F64(place.villages)
+    inside = expected.rate * (1.0 - expected.rate) * (1.0 - expected.icc)
+    of_means = expected.rate * (1.0 - expected.rate) * expected.icc + inside / size
+    n = F64(plan[at].villages)
+    m = F64(plan[at].per_village) * (1.0 - F64(place.nonresponse.units) / 10_000.0)
+    variance = (1.0 - n / F64(place.villages)) * of_means / n + (1.0 - m / size) * inside / (n * m)
+    households += F64(place.households)
+    variance_of_total += F64(place.households).powi(2) * variance
+  }
+
+  100.0 * survey.z_score * variance_of_total.sqrt() / households
+}
+
+pub fn meets(survey: Survey, target: Target, plan: [Sample]) -> Bool {
+  margin(survey, target.indicator, target.area, plan) <= F64(target.limit)
+}
+
+pub fn meets_all(survey: Survey, plan: [Sample]) -> Bool {
+  survey.targets.all(target => meets(survey, target, plan))
+}
+
+pub fn every_plan(regions: [Region]) -> List<List<Sample>> {
+  last = regions.last() else return [[]]
+  var plans = List<List<Sample>>()
+  for start in every_plan(regions[..regions.size - 1]) {
+    for n in 2..=last.villages {
+      for m in 1..=last.households / last.villages {
+        if n <= (last.max_villages else n) and m <= (last.max_per_village else m) {
+          plans.push(start + [sample(n, m)])
+        }
+      }
+    }
+  }
+
+  plans
+}
+
+// The plans that have one village fewer in one region, or one household fewer in each village.
+pub fn one_step_smaller(plan: [Sample]) -> List<List<Sample>> {
+  var plans = List<List<Sample>>()
+  for at, chosen in plan {
+    for (n, m) in [
+      (chosen.villages - 1, Int(chosen.per_village)),
+      (Int(chosen.villages), chosen.per_village - 1),
+    ] {
+      if n < 2 or m < 1 { continue }
+      var smaller = copy plan
+      smaller[at] = sample(n, m)
+      plans.push(smaller)
+    }
+  }
+
+  plans
+}
