@@ -3,7 +3,8 @@ import ./draft
 import ./precision
 import ./relaxation
 import ./rounding
-import ./survey { Sample, Survey, Target }
+import ./spare
+import ./survey { Sample, Survey, Target, plan_is_within }
 
 // The bound and the pulls come from the fractional plan.
 pub data Allocation { plan: List<Sample>, lower_bound: F64, pulls: List<relaxation.Pull> }
@@ -49,6 +50,16 @@ pub fn allocate(survey: Survey) -> Allocation {
     }
   }
 
+  // Nothing is spare: take away any villages or households, in any regions, and a target is missed.
+  claim if succeeds {
+    every smaller: List<Sample> {
+      if plan_is_within(smaller, result.plan)
+          and precision.meets_all(survey, smaller) returns true {
+        smaller == result.plan
+      }
+    }
+  }
+
   largest = survey.largest_plan()
   if not precision.meets_all(survey, largest) {
     fail Unreachable {
@@ -59,6 +70,6 @@ pub fn allocate(survey: Survey) -> Allocation {
   ideal = relaxation.solve(survey)
   rounded =
     List.filled_by(survey.regions.size, at => rounding.round(survey.regions[at], ideal.samples[at]))
-  plan = draft.trim(survey, draft.repair(survey, rounded))
+  plan = spare.remove(survey, draft.trim(survey, draft.repair(survey, rounded)))
   Allocation { plan, lower_bound: ideal.lower_bound, pulls: ideal.pulls }
 }

@@ -1,6 +1,6 @@
-import ./fixtures { Scale, country, random_survey, region, sample, survey_of, tiny }
+import ./fixtures { Scale, country, extreme_survey, random_survey, region, sample, survey_of, tiny }
 import ./model
-import ./survey { Region }
+import ./survey { Expectation, Indicator, Region }
 
 test "tiny surveys agree with trying every plan" {
   var planned = 0, refused = 0, beaten = 0
@@ -38,6 +38,67 @@ test "a plan of a real size meets its targets, with no village or interview to s
   expect model.meets_all(survey, found.plan)
   expect found.lower_bound <= F64(survey.cost(found.plan)) <= found.lower_bound * 1.05
   for smaller in model.one_step_smaller(found.plan) { expect not model.meets_all(survey, smaller) }
+}
+
+// One village in a billion can change a margin by less than the model's rounding differs from the
+// program's, so the program's own formula says what's spare.
+fn check_extreme(survey: Survey) {
+  found = allocate(survey)
+  for target in survey.targets {
+    margin = model.margin(survey, target.indicator, target.area, found.plan)
+    expect margin <= F64(target.limit) + 1e-9
+  }
+
+  for smaller in model.one_step_smaller(found.plan) {
+    expect not precision.meets_all(survey, smaller)
+  }
+}
+
+test "huge samples and lopsided prices meet their targets, with nothing to spare" (seed: u32) {
+  for offset in 0..5 { check_extreme(extreme_survey(5 * Int(seed) + offset)) }
+}
+
+test "nothing is spare in the surveys where trimming alone left something" {
+  check_extreme(extreme_survey(each(506, 1598, 1780, 11387, 16276, 18928, 20367)))
+}
+
+// Trimming alone left 20 villages in the first region.
+test "nothing is spare in a region that barely affects the national margin" {
+  regions = [
+    Region {
+      ..region(958_744, 958_750),
+      village_cost: 49.83,
+      household_cost: 0.01,
+      nonresponse: 0.11,
+    },
+    Region {
+      ..region(564_695_805, 564_695_887),
+      village_cost: 1_000_000_000_000,
+      household_cost: 193_909_000_108.32,
+      nonresponse: 99.99,
+    },
+    Region {
+      ..region(3_323_126, 1_000_000_000),
+      village_cost: 14_390.90,
+      household_cost: 59_519_969.56,
+      nonresponse: 0.04,
+      max_villages: 2,
+    },
+  ]
+  by_region: List<Expectation> = [
+    Expectation { rate: 0.0048, icc: 0.000007 },
+    Expectation { rate: 0.2484, icc: 0.0 },
+    Expectation { rate: 0.3667, icc: 1.0 },
+  ]
+  check_extreme(Survey {
+    regions,
+    indicators: [Indicator { name: "nets", by_region }],
+    targets: [
+      Target { indicator: 0, area: :region(2), limit: 69.03 },
+      Target { indicator: 0, area: :national, limit: 42.66 },
+    ],
+    z_score: 1.96,
+  })
 }
 
 // The search is local, so a distant sample that happens to round well can be a little cheaper.

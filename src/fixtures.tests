@@ -1,5 +1,6 @@
 // Surveys for the other modules' tests.
 import random
+import ./precision
 import ./survey { Amount, Area, Expectation, Indicator, Percent, Region, Sample, Survey, Target }
 
 pub fn sample(villages: Int, per_village: Int) -> Sample { Sample { villages, per_village } }
@@ -81,4 +82,58 @@ fn random_expectation(edit rng: random.Rng) -> Expectation {
   }
 
   Expectation { rate: 0.01 + 0.98 * rng.float(), icc }
+}
+
+// Counts, prices and rates come from the whole range that the input allows, so samples can be huge
+// and prices lopsided. Each limit can be met, and many by the largest sample alone.
+pub fn extreme_survey(seed: Int) -> Survey {
+  var rng = random.new(seed)
+  regions = List.filled_by(1 + rng.below(5), _ => extreme_region(edit rng))
+  indicators = List.filled_by(1 + rng.below(3), at => Indicator {
+    name: "indicator {at}",
+    by_region: regions.map(_ => extreme_expectation(edit rng)),
+  })
+
+  bare = Survey { regions, indicators, targets: [], z_score: 1.96 }
+  var targets = List<Target>()
+  for indicator in 0..indicators.size {
+    for at in 0..=regions.size {
+      area: Area = if at == regions.size { :national } else { :region(at) }
+      best = precision.margin(bare, indicator, area, bare.largest_plan())
+      limit = Percent.units(max(best.units + any_magnitude(edit rng, 0, 3000), 1))
+      if limit < 100 and (area is :national or rng.below(3) == 0) {
+        targets.push(Target { indicator, area, limit })
+      }
+    }
+  }
+
+  Survey { ..bare, targets }
+}
+
+// Each number of digits is as likely as another, and the two ends are common.
+fn any_magnitude(edit rng: random.Rng, low: Int, high: Int) -> Int {
+  match rng.below(8) {
+    0 => low
+    1 => high
+    else => low + F64(high - low + 1).pow(rng.float()).to_int_clamped() - 1
+  }
+}
+
+fn extreme_region(edit rng: random.Rng) -> Region {
+  villages = any_magnitude(edit rng, 2, 1_000_000_000)
+  Region {
+    ..region(villages, any_magnitude(edit rng, villages, 1_000_000_000)),
+    village_cost: Amount.units(any_magnitude(edit rng, 0, 100_000_000_000_000)),
+    household_cost: Amount.units(any_magnitude(edit rng, 1, 100_000_000_000_000)),
+    nonresponse: Percent.units(any_magnitude(edit rng, 0, 9999)),
+    max_villages: if rng.below(5) == 0 { any_magnitude(edit rng, 2, 1_000_000_000) } else { none },
+    max_per_village: if rng.below(5) == 0 { any_magnitude(edit rng, 1, 1_000_000) } else { none },
+  }
+}
+
+fn extreme_expectation(edit rng: random.Rng) -> Expectation {
+  Expectation {
+    rate: F64(any_magnitude(edit rng, 1, 9999)) / 10_000.0,
+    icc: F64(any_magnitude(edit rng, 0, 1_000_000)) / 1e6,
+  }
 }

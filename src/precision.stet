@@ -4,6 +4,7 @@ part proofs/precision
 
 import ./survey {
   Area, Expectation, Fraction, Limit, Percent, Region, Sample, Survey, Target, ZScore,
+  plan_is_within,
 }
 
 pub type Confidence = Percent where 50 <= it < 100, "must be a percentage from 50 to 99.99"
@@ -145,4 +146,21 @@ pub proof fn best_margin_is_unbeaten(survey: Survey, target: Target, plan: [Samp
   }
 
   largest_plan_is_best(survey, target, plan)
+}
+
+// Adding villages or households never makes a plan miss a target.
+pub proof fn larger_plan_meets_all(survey: Survey, smaller: [Sample], larger: [Sample]) {
+  require survey.allows(larger), plan_is_within(smaller, larger)
+  claim if meets_all(survey, smaller) returns true and meets_all(survey, larger) returns is_met {
+    is_met
+  }
+
+  prove every target in survey.targets {
+    if meets(survey, target, smaller) returns true
+        and meets(survey, target, larger) returns is_met {
+      is_met
+    }
+  } by {
+    larger_plan_meets(survey, target, smaller, larger)
+  }
 }

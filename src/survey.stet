@@ -113,6 +113,11 @@ pub spec fn Survey.allows(self, plan: [Sample]) -> Bool {
   plan.size == @regions.size and every at, sample in plan { @regions[at].allows(sample) }
 }
 
+// The plan has no more villages than the other in any region, and no more households in each.
+pub spec fn plan_is_within(plan: [Sample], other: [Sample]) -> Bool {
+  plan.size == other.size and every at, sample in plan { sample.is_within(other[at]) }
+}
+
 pub fn Survey.smallest_plan(self) -> List<Sample> { List.filled(@regions.size, smallest_sample) }
 
 pub fn Survey.largest_plan(self) -> List<Sample> {
