@@ -4,10 +4,10 @@ import ./precision
 import ./relaxation
 import ./rounding
 import ./spare
-import ./survey { Sample, Survey, Target, plan_is_within }
+import ./survey { Cents, Sample, Survey, Target, plan_is_within }
 
 // The bound and the pulls come from the fractional plan.
-pub data Allocation { plan: List<Sample>, lower_bound: F64, pulls: List<relaxation.Pull> }
+pub data Allocation { plan: List<Sample>, lower_bound: Cents, pulls: List<relaxation.Pull> }
 
 // The targets that even the largest allowed sample misses.
 pub data Unreachable { targets: List<Target> }

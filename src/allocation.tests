@@ -18,7 +18,7 @@ test "tiny surveys agree with trying every plan" {
     good = plans.filter(plan => model.meets_all(survey, plan))
     cheapest = try good.map(plan => survey.cost(plan)).min()
     expect good.has(found.plan)
-    expect found.lower_bound <= F64(cheapest)
+    expect found.lower_bound <= cheapest
     expect survey.cost(found.plan) * 100 <= cheapest * 105
     if survey.cost(found.plan) > cheapest { beaten += 1 }
     planned += 1
@@ -36,7 +36,7 @@ test "a plan of a real size meets its targets, with no village or interview to s
   }
 
   expect model.meets_all(survey, found.plan)
-  expect found.lower_bound <= F64(survey.cost(found.plan)) <= found.lower_bound * 1.05
+  expect found.lower_bound <= survey.cost(found.plan) <= found.lower_bound * 105 / 100
   for smaller in model.one_step_smaller(found.plan) { expect not model.meets_all(survey, smaller) }
 }
 
@@ -44,6 +44,7 @@ test "a plan of a real size meets its targets, with no village or interview to s
 // program's, so the program's own formula says what's spare.
 fn check_extreme(survey: Survey) {
   found = allocate(survey)
+  expect 0 < found.lower_bound <= survey.cost(found.plan)
   for target in survey.targets {
     margin = model.margin(survey, target.indicator, target.area, found.plan)
     expect margin <= F64(target.limit) + 1e-9
@@ -139,7 +140,7 @@ test "a huge sample is repaired and trimmed in long steps" {
   ])
   plan = draft.trim(survey, draft.repair(survey, [sample(2, 1), sample(900_000_000, 1)]))
   expect model.meets_all(survey, plan)
-  expect F64(survey.cost(plan)) <= allocate(survey).lower_bound * 1.01
+  expect survey.cost(plan) <= allocate(survey).lower_bound * 101 / 100
 }
 
 test "the plan is still cheap when nearly all of the room goes to a region that's fully visited" {
@@ -147,5 +148,5 @@ test "the plan is still cheap when nearly all of the room goes to a region that'
   survey = survey_of(regions, 0.5, 1.0, [Target { indicator: 0, area: :national, limit: 0.05 }])
   found = allocate(survey)
   expect found.plan[0] == sample(50, 1)
-  expect F64(survey.cost(found.plan)) <= found.lower_bound * 1.005
+  expect survey.cost(found.plan) <= found.lower_bound * 1005 / 1000
 }

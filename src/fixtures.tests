@@ -110,6 +110,17 @@ pub fn extreme_survey(seed: Int) -> Survey {
   Survey { ..bare, targets }
 }
 
+// The same survey, at prices from a cent to a trillion.
+pub fn with_lopsided_prices(survey: Survey, seed: Int) -> Survey {
+  var rng = random.new(seed)
+  regions = survey.regions.map(place => {
+    other = extreme_region(edit rng)
+    Region { ..place, village_cost: other.village_cost, household_cost: other.household_cost }
+  })
+
+  Survey { ..survey, regions }
+}
+
 // Each number of digits is as likely as another, and the two ends are common.
 fn any_magnitude(edit rng: random.Rng, low: Int, high: Int) -> Int {
   match rng.below(8) {

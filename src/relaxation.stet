@@ -4,7 +4,7 @@
 // priced variance is least. Prices then rise for the targets that are missed, and fall for the
 // rest, until they settle. The problem is convex, so they settle at its optimum.
 import ./precision
-import ./survey { Region, Survey, Target }
+import ./survey { Cents, Region, Survey, Target }
 
 const tolerance = 1e-10
 
@@ -22,7 +22,7 @@ pub data Pull { target: Size, region: Size, strength: F64 }
 pub data Relaxation {
   samples: List<FractionalSample>,
   pulls: List<Pull>,
-  lower_bound: F64,  // No allowed plan that meets the targets costs fewer cents than this.
+  lower_bound: Cents,  // No allowed plan that meets the targets costs less than this.
 }
 
 // A variance, or its price, as a function of a region's sample.
@@ -133,12 +133,20 @@ fn Stride.next_factor(edit self, load: F64) -> F64 {
   load.pow(@exponent).clamp(0.25, 4.0)
 }
 
+// Rounds up. A float only converts to an Int, which a cost may not fit in, so this takes two parts.
+fn whole_cents(amount: F64) -> Cents {
+  unit = 1 << 40
+  high = (amount / F64(unit)).to_int() else panic("a bound is no more than a plan's cost")
+  low = (amount - F64(high) * F64(unit)).ceil().to_int() else panic("the rest is under a unit")
+  i128(high) * unit + low
+}
+
 // The largest plan has to meet every target, or else prices would rise without end.
 pub fn solve(survey: Survey) -> Relaxation {
   constraints = survey.targets.map(target => Constraint(survey, target))
   var prices = List.filled(constraints.size, 1.0), round = 0
   var strides = List.filled(constraints.size, Stride {})
-  var lower_bound = F64(survey.cost(survey.smallest_plan()))
+  var best_dual = 0.0
   loop {
     samples = best_samples(survey.regions, constraints, prices)
     loads = constraints.map(constraint => constraint.load(samples))
@@ -152,12 +160,13 @@ pub fn solve(survey: Survey) -> Relaxation {
 
     // This is the Lagrangian dual, which is a lower bound at any prices.
     rounding_error = 1e-12 * (total + prices.sum())
-    lower_bound = max(lower_bound, total + penalty - rounding_error)
+    best_dual = max(best_dual, total + penalty - rounding_error)
 
     is_settled = imbalance <= tolerance * total and loads.all(load => load <= 1.0 + tolerance)
     round += 1
     if is_settled or round == max_rounds {
       pulls = pulls_of(constraints, prices, samples)
+      lower_bound = max(whole_cents(best_dual), survey.cost(survey.smallest_plan()))
       return Relaxation { samples, pulls, lower_bound }
     }
 

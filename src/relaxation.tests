@@ -10,7 +10,7 @@ test "one target gives the textbook cluster size" {
   villages = 384.16 * (1.0 + (per_village - 1.0) * 0.1) / per_village
   expect found.samples[0].per_village.is_near(per_village, 1e-6)
   expect found.samples[0].villages.is_near(villages, 0.01)
-  expect (found.lower_bound / cost(huge(), found.samples[0])).is_near(1.0, 1e-6)
+  expect (F64(found.lower_bound) / cost(huge(), found.samples[0])).is_near(1.0, 1e-6)
 }
 
 test "a national target takes half as many villages where they cost four times as much" {
@@ -48,6 +48,11 @@ test "if half of the households don't respond, twice as many are approached" {
 
 test "the bound is the smallest plan's cost when that plan is enough" {
   cheap = Region { ..huge(), village_cost: 0, household_cost: 0.01 }
-  expect solve(survey_of([cheap], 0.5, 0.1, [Target { ..five_points, limit: 99 }])).lower_bound
-    == 2.0
+  expect solve(survey_of([cheap], 0.5, 0.1, [Target { ..five_points, limit: 99 }])).lower_bound == 2
+}
+
+test "a bound is rounded up to whole cents, however large it is" {
+  expect whole_cents(0.0) == 0 and whole_cents(7.0) == 7 and whole_cents(7.01) == 8
+  expect whole_cents(1e15 + 0.5) == 1_000_000_000_000_001
+  expect "{whole_cents(1e23)}" == "99999999999999991611392"
 }

@@ -89,9 +89,22 @@ fn cost_table(survey: Survey, samples: [Sample]) -> Text {
 }
 
 fn cost_bound(survey: Survey, found: Allocation) -> Text {
-  excess = F64(survey.cost(found.plan)) / found.lower_bound.ceil() - 1.0
-  percent = (excess * 10_000.0).ceil() / 100.0
-  "This is at most {percent.to_fixed(2)}% above the cheapest plan that meets the targets.\n"
+  percent = with_decimals(max_excess(survey.cost(found.plan), found.lower_bound))
+  "This is at most {percent}% above the cheapest plan that meets the targets.\n"
+}
+
+// How far a cost may be above the cheapest plan's, in hundredths of a percent.
+fn max_excess(cost: Cents, lower_bound: Cents) -> i128 {
+  require 0 < lower_bound <= cost
+
+  // It's never understated, whatever the cheapest plan costs, and no lower figure would be safe.
+  claim every cheapest: Cents {
+    if cheapest >= lower_bound { (cost - cheapest) * 10_000 <= result * cheapest }
+  }
+
+  claim (cost - lower_bound) * 10_000 > (result - 1) * lower_bound
+
+  ((cost - lower_bound) * 10_000 + lower_bound - 1) / lower_bound
 }
 
 // Every indicator is listed for every area, whether or not it has a target there.
@@ -157,11 +170,16 @@ fn points(margin: Percent) -> Text { "±{margin}" }
 
 // Decimals are shown only if some price has them, since shillings have none.
 fn money(survey: Survey, cost: Cents) -> Text {
-  whole = (cost / 100).text().with_commas()
   has_decimals = survey.regions.any(
     region => region.village_cost.units % 100 != 0 or region.household_cost.units % 100 != 0
   )
-  if has_decimals { "{whole}.{Int(cost % 100).zero_pad(2)}" } else { whole }
+  if has_decimals { with_decimals(cost) } else { whole_part(cost) }
+}
+
+fn whole_part(hundredths: i128) -> Text { (hundredths / 100).text().with_commas() }
+
+fn with_decimals(hundredths: i128) -> Text {
+  "{whole_part(hundredths)}.{Int(hundredths % 100).zero_pad(2)}"
 }
 
 // Names go on the left of their columns, and numbers on the right.

@@ -1,0 +1,69 @@
+// These tests read the figures back from the report's text.
+import ./fixtures { Scale, country, random_survey, sample, tiny, with_lopsided_prices }
+import ./model
+
+// A figure such as ±2.50, 69.1% or 1,282, in hundredths.
+fn hundredths(figure: Str) -> i128 {
+  (whole, decimals) = figure.replace(",", "").trim_prefix("±").trim_suffix("%").cut('.')
+  i128.parse(whole + (decimals else "").pad_end(2, '0'))
+}
+
+// The figure is true of the cheapest plan, and it's the least that the lower bound supports.
+fn check_excess(survey: Survey, found: Allocation, cheapest: Cents) {
+  figure = cost_bound(survey, found).words().get(4) else panic("the sentence has a figure")
+  cost = survey.cost(found.plan)
+  expect cost * 10_000 <= cheapest * (10_000 + hundredths(figure))
+  expect cost * 10_000 > found.lower_bound * (10_000 + hundredths(figure) - 1)
+  expect found.lower_bound <= cheapest
+}
+
+test "the excess that's printed holds against every plan of a tiny survey" {
+  var beaten = 0
+  for seed in 0..300 {
+    ordinary = random_survey(seed, tiny)
+    good = model.every_plan(ordinary.regions).filter(plan => model.meets_all(ordinary, plan))
+    if good.is_empty() { continue }
+    for survey in [ordinary, with_lopsided_prices(ordinary, seed)] {
+      found = allocation.allocate(survey)
+      cheapest = try good.map(plan => survey.cost(plan)).min()
+      check_excess(survey, found, cheapest)
+      if survey.cost(found.plan) > cheapest { beaten += 1 }
+    }
+  }
+
+  // A figure of 0.00% would pass if every plan were the cheapest.
+  expect beaten > 0
+}
+
+// For each number of households, this finds the fewest villages by bisection.
+fn cheapest_in_one_region(survey: Survey) -> Cents? {
+  largest = survey.regions[0].largest_sample()
+  var costs = List<Cents>()
+  for m in 1..=largest.per_village {
+    var too_few = 1, enough = Int(largest.villages)
+    if not model.meets_all(survey, [sample(enough, m)]) { continue }
+    while too_few + 1 < enough {
+      n = (too_few + enough) / 2
+      if model.meets_all(survey, [sample(n, m)]) { enough = n } else { too_few = n }
+    }
+
+    costs.push(survey.cost([sample(enough, m)]))
+  }
+
+  costs.min()
+}
+
+test "the excess that's printed holds in a single region of a real size" {
+  seed = each(0..100)
+  ordinary = random_survey(seed, Scale { ..country, regions: 1 })
+  survey = each(ordinary, with_lopsided_prices(ordinary, seed))
+  cheapest = cheapest_in_one_region(survey) else return
+  check_excess(survey, allocation.allocate(survey), cheapest)
+}
+
+test max_excess {
+  100, 100 => 0
+  101, 100 => 100
+  300, 100 => 20_000
+  1_000_000_000_000_000_001, 1_000_000_000_000_000_000 => 1
+}
