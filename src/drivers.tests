@@ -1,4 +1,6 @@
-import ./fixtures { country, random_survey, region, survey_of, tiny }
+import ./fixtures { country, extreme_survey, random_survey, region, sample, survey_of, tiny }
+import ./relaxation { FractionalSample }
+import ./survey { Expectation, Indicator, Sample }
 
 fn drivers_of(region_count: Int, targets: [Target]) -> Drivers {
   survey = survey_of(List.filled(region_count, region(10_000_000, 100_000_000)), 0.5, 1.0, targets)
@@ -42,8 +44,128 @@ test "the narrowest and the widest limits can be widened" {
 }
 
 test "the shares add up to the whole budget" {
-  survey = random_survey(each(0..30), each(tiny, country))
+  seed = each(0..30)
+  survey = each(random_survey(seed, tiny), random_survey(seed, country), extreme_survey(seed))
   found = find(survey, allocation.allocate(survey) catch _ { return })
   total = found.largest.sum(driver => driver.share) + found.others_share + found.minimum_share
   expect total.is_near(1.0, 1e-9)
+}
+
+// Neighbors answer alike on nets, so 10 points take 97 villages. They don't on water, so 3.15
+// points take 968 households. In fractions, those are 96.04 villages and 967.9 households.
+test "of two indicators in one region, one pays for the travel and one for the interviews" {
+  survey = Survey {
+    regions: [region(1_000_000, 1_000_000_000)],
+    indicators: [
+      Indicator { name: "nets", by_region: [Expectation { rate: 0.5, icc: 1.0 }] },
+      Indicator { name: "water", by_region: [Expectation { rate: 0.5, icc: 0.0 }] },
+    ],
+    targets: [regional(0, 10), Target { ..regional(0, 3.15), indicator: 1 }],
+    z_score: 1.96,
+  }
+
+  planned = allocation.allocate(survey)
+  expect planned.plan == [sample(97, 10)]
+  found = find(survey, planned)
+  expect found.largest.map(driver => driver.target) == survey.targets
+
+  travel = 96.04 * 300.0 / (96.04 * 300.0 + 967.9 * 20.0)
+  beyond_minimum = 1.0 - 640.0 / 48_500.0
+  expect found.largest[0].share.is_near(travel * beyond_minimum, 1e-4)
+  expect found.largest[1].share.is_near((1.0 - travel) * beyond_minimum, 1e-4)
+
+  // Wider limits take 81 villages of 12 households, and 100 villages of 8.
+  expect found.largest[0].saving == (48_500 - 81 * 540) * 100
+  expect found.largest[1].saving == (48_500 - 100 * 460) * 100
+}
+
+data Bracket { low: F64, high: F64 }
+
+// A shadow price is the cost that one more unit of variance would save. The fractional plan's cost
+// is convex in the variance, so the price lies between its slopes on either side of the limit.
+fn shadow_price(survey: Survey, at: Size) -> Bracket {
+  points = [-1, 0, 1].map(step => {
+    var targets = copy survey.targets
+    targets[at].limit += Percent.units(step)
+    cost = allocation.allocate(Survey { ..survey, targets }).lower_bound
+    ((F64(targets[at].limit) / 100.0 / survey.z_score).powi(2), F64(cost))
+  })
+
+  rounding = 2.0 + 1e-9 * points[1].1
+  Bracket {
+    low: max(points[1].1 - points[2].1 - rounding, 0.0) / (points[2].0 - points[1].0),
+    high: (points[0].1 - points[1].1 + rounding) / (points[1].0 - points[0].0),
+  }
+}
+
+// The part of a target's variance that depends on one region's sample, in Kish's form.
+fn variance_from(survey: Survey, target: Target, at: Size, ideal: FractionalSample) -> F64 {
+  place = survey.regions[at]
+  weight = match target.area {
+    :national => F64(place.households) / F64(survey.regions.sum(each => each.households))
+    :region(other) => if other == at { 1.0 } else { 0.0 }
+  }
+
+  expected = survey.indicators[target.indicator].by_region[at]
+  responses = ideal.per_village * (1.0 - F64(place.nonresponse) / 100.0)
+  design_effect = 1.0 + (responses - 1.0) * expected.icc
+  spread = expected.rate * (1.0 - expected.rate)
+  weight * weight * spread * design_effect / (ideal.villages * responses)
+}
+
+fn share_of(own: F64, others: F64) -> F64 {
+  if own == 0.0 { 0.0 } else { own / (own + others) }
+}
+
+// The shares that the README describes, by target, from shadow prices that were measured.
+fn model_shares(survey: Survey, plan: [Sample]) -> List<Bracket> {
+  var prices = List<Bracket>()
+  for at in 0..survey.targets.size { prices.push(shadow_price(survey, at)) }
+
+  var shares = List.filled(prices.size, Bracket { low: 0.0, high: 0.0 })
+  for at, ideal in relaxation.solve(survey).samples {
+    variances = survey.targets.map(target => variance_from(survey, target, at, ideal))
+    lows = List.filled_by(prices.size, target => prices[target].low * variances[target])
+    highs = List.filled_by(prices.size, target => prices[target].high * variances[target])
+    beyond_minimum = survey.regions[at].cost(plan[at]) - survey.regions[at].cost(sample(2, 1))
+    part = F64(beyond_minimum) / F64(survey.cost(plan))
+    for target in 0..prices.size {
+      shares[target].low += part * share_of(lows[target], highs.sum() - highs[target])
+      shares[target].high += part * share_of(highs[target], lows.sum() - lows[target])
+    }
+  }
+
+  shares
+}
+
+test "the shares follow the shadow prices, where several indicators pull on the same regions" {
+  var contested = 0
+  for seed in 0..100 {
+    survey = random_survey(seed, country)
+    planned = allocation.allocate(survey) catch _ { continue }
+    shares = model_shares(survey, planned.plan) catch _ { continue }
+    listed = find(survey, planned).largest
+    for at, target in survey.targets {
+      if listed.first_where(driver => driver.target == target) is some(driver) {
+        expect shares[at].low - 1e-6 <= driver.share <= shares[at].high + 1e-6
+      } else {
+        expect shares[at].low <= if listed.size < 10 { 0.0005 } else { listed[9].share }
+      }
+    }
+
+    expect listed.map(driver => -driver.share).is_sorted()
+
+    // Count the surveys in which a national target and another indicator's are both pinned down.
+    pinned = listed.filter(driver => {
+      share = shares[survey.targets.find(driver.target) else panic("it's one of the targets")]
+      share.low > 0.05 and share.high - share.low < 0.02
+    })
+
+    if pinned.any(driver => driver.target.area is :national)
+        and pinned.any(driver => driver.target.indicator != pinned[0].target.indicator) {
+      contested += 1
+    }
+  }
+
+  expect contested >= 15
 }
