@@ -1,6 +1,10 @@
 // These tests run the real main on a simulated machine.
 import tasks
 import server/scenarios { CommandResult, run_command, start_command, write_file }
+import ./fixtures { country, extreme_survey, random_survey, sample, tiny }
+import ./model
+import ./printed { hundredths, rows_under }
+import ./survey { Area, Region, Sample }
 
 // Neighbors all answer alike, so the variance in n of Teso's villages is 0.25 * (1/n - 1/100). It
 // gives a margin of 10 points at 48.989 villages.
@@ -118,4 +122,143 @@ test "damaged input doesn't crash or hang the program" (file: u8, position: u16,
     limits: tasks.Limits { cpu: :total(1s), memory: 1 << 28 },
     () => outcome(files).size,
   )
+}
+
+// The rest of these tests write generated surveys to files, and audit what's printed for them.
+
+type Kind = tiny | country | extreme
+
+// Names are made distinct, and rates are rounded, as the files need.
+fn generated(kind: Kind, seed: Int) -> Survey {
+  survey = match kind {
+    :tiny => random_survey(seed, tiny)
+    :country => random_survey(seed, country)
+    :extreme => extreme_survey(seed)
+  }
+
+  var regions = copy survey.regions, indicators = copy survey.indicators
+  for at, edit region in regions { region.name = "r{at}" }
+  for at, edit indicator in indicators {
+    indicator.name = "i{at}"
+    for edit expected in indicator.by_region { expected.rate = expected.rate.round_to(4) }
+  }
+
+  Survey { regions, indicators, targets: survey.targets, z_score: 1.959963984540054 }
+}
+
+fn cell(cap: Int?) -> Text {
+  if cap is some(count) { "{count}" } else { "" }
+}
+
+fn region_row(region: Region) -> Text {
+  "{region.name},{region.villages},{region.households},{region.village_cost},"
+    + "{region.household_cost},{region.nonresponse}%,"
+    + "{cell(region.max_villages)},{cell(region.max_per_village)}\n"
+}
+
+fn names_of(indicator: Int, area: Area) -> List<Text> {
+  ["i{indicator}", if area is :region(at) { "r{at}" } else { "national" }]
+}
+
+fn run_on(survey: Survey) -> CommandResult {
+  var regions = "region,villages,households,village_cost,household_cost,nonresponse,"
+    + "max_villages,max_per_village\n"
+  for region in survey.regions { regions += region_row(region) }
+
+  var rates = "indicator,region,rate,icc\n"
+  for indicator in survey.indicators {
+    for at, expected in indicator.by_region {
+      rates += "{indicator.name},r{at},{(100.0 * expected.rate).to_fixed(2)}%,{expected.icc}\n"
+    }
+  }
+
+  var targets = "indicator,region,margin\n"
+  for target in survey.targets {
+    targets += "{names_of(target.indicator, target.area).join(",")},{target.limit}%\n"
+  }
+
+  write_file("regions", regions)
+  write_file("rates", rates)
+  write_file("targets", targets)
+  run_command(arguments)
+}
+
+// Checks the sample sizes against what exists, and returns them.
+fn audit_samples(survey: Survey, report: Str) -> List<Sample> {
+  rows = rows_under(report, "Sample sizes")
+  var plan = List<Sample>(), totals = [0, 0, 0]
+  for at, region in survey.regions {
+    (n, m) = (printed.count(rows[at][1]), printed.count(rows[at][2]))
+    expect 2 <= n <= min(region.villages, region.max_villages else n)
+    expect 1 <= m <= min(region.households / region.villages, region.max_per_village else m)
+
+    responses = n * m - (n * m * region.nonresponse.units).ceil_div(10_000)
+    expect rows[at][0] == region.name and rows[at][3..].map(printed.count) == [n * m, responses]
+    totals = [totals[0] + n, totals[1] + n * m, totals[2] + responses]
+    plan.push(sample(n, m))
+  }
+
+  expect rows.size == plan.size + 1 and rows[plan.size][1..].map(printed.count) == totals
+  plan
+}
+
+fn audit_costs(survey: Survey, plan: [Sample], report: Str) {
+  rows = rows_under(report, "Costs")
+  var all_travel: i128 = 0, all_interviews: i128 = 0
+  for at, region in survey.regions {
+    travel = i128(region.village_cost.units) * plan[at].villages
+    interviews = i128(region.household_cost.units) * plan[at].villages * plan[at].per_village
+    expect rows[at][0] == region.name
+    expect rows[at][1..].map(hundredths) == [travel, interviews, travel + interviews]
+    all_travel += travel
+    all_interviews += interviews
+  }
+
+  expect rows[plan.size][1..].map(hundredths)
+    == [all_travel, all_interviews, all_travel + all_interviews]
+}
+
+// The allowance is for the rounding of floats, which differs between the model and the program.
+fn is_rounded_up(figure: Str, exact: F64) -> Bool {
+  F64(hundredths(figure) - 1) / 100.0 - 1e-9 < exact <= F64(hundredths(figure)) / 100.0 + 1e-9
+}
+
+fn audit_margins(survey: Survey, plan: [Sample], report: Str) {
+  rows = rows_under(report, "Margins of error")
+  expect rows.size == survey.indicators.size * (plan.size + 1)
+  for indicator in 0..survey.indicators.size {
+    for area in List.filled_by(plan.size, at => Area.region(at)) + [:national] {
+      row = rows.first_where(each => each[..2] == names_of(indicator, area))
+        else panic("a margin is missing")
+      expect is_rounded_up(row[2], model.margin(survey, indicator, area, plan))
+
+      target = survey.targets.first_where(each => each.indicator == indicator and each.area == area)
+      if target is some(given) {
+        expect hundredths(row[2]) <= hundredths(row[3]) and row[3] == "±{given.limit}"
+      } else {
+        expect row[3] == "none"
+      }
+    }
+  }
+}
+
+test "the sizes, costs and margins that are printed follow from the files" with scenarios {
+  kind = each(Kind.all)
+  with_tool(() => {
+    var planned = 0
+    for seed in 0..40 {
+      survey = generated(kind, seed)
+      if survey.targets.is_empty() { continue }
+      run = run_on(survey)
+      expect run.exit_code == if model.meets_all(survey, survey.largest_plan()) { 0 } else { 1 }
+      if run.exit_code == 1 { continue }
+
+      plan = audit_samples(survey, run.stdout)
+      audit_costs(survey, plan, run.stdout)
+      audit_margins(survey, plan, run.stdout)
+      planned += 1
+    }
+
+    expect planned >= 20
+  })
 }

@@ -1,12 +1,7 @@
 // These tests read the figures back from the report's text.
 import ./fixtures { Scale, country, random_survey, sample, tiny, with_lopsided_prices }
 import ./model
-
-// A figure such as ±2.50, 69.1% or 1,282, in hundredths.
-fn hundredths(figure: Str) -> i128 {
-  (whole, decimals) = figure.replace(",", "").trim_prefix("±").trim_suffix("%").cut('.')
-  i128.parse(whole + (decimals else "").pad_end(2, '0'))
-}
+import ./printed { hundredths }
 
 // The figure is true of the cheapest plan, and it's the least that the lower bound supports.
 fn check_excess(survey: Survey, found: Allocation, cheapest: Cents) {
