@@ -4,7 +4,7 @@ import server/scenarios { CommandResult, run_command, start_command, write_file 
 import ./fixtures { country, extreme_survey, random_survey, sample, tiny }
 import ./model
 import ./printed { hundredths, rows_under }
-import ./survey { Area, Region, Sample }
+import ./survey { Area, Percent, Region, Sample, Target }
 
 // Neighbors all answer alike, so the variance in n of Teso's villages is 0.25 * (1/n - 1/100). It
 // gives a margin of 10 points at 48.989 villages.
@@ -260,5 +260,66 @@ test "the sizes, costs and margins that are printed follow from the files" with 
     }
 
     expect planned >= 20
+  })
+}
+
+fn target_in(row: [Text], survey: Survey) -> Size {
+  survey.targets.find_where(target => names_of(target.indicator, target.area) == row[..2])
+    else panic("the row names no target")
+}
+
+fn with_limit(survey: Survey, at: Size, units: i128) -> Survey {
+  var targets = copy survey.targets
+  targets[at].limit = Percent.units(Int(units))
+  Survey { ..survey, targets }
+}
+
+fn total_cost(survey: Survey, report: Str) -> i128 {
+  hundredths(rows_under(report, "Costs")[survey.regions.size][3])
+}
+
+test "each printed saving is what a second run at the wider limit saves" with scenarios {
+  kind = each(Kind.all)
+  with_tool(() => {
+    var savings = 0
+    for seed in 0..25 {
+      survey = generated(kind, seed)
+      first = run_on(survey)
+      if first.exit_code != 0 { continue }
+
+      cost = total_cost(survey, first.stdout)
+      for row in rows_under(first.stdout, "Targets that drive") {
+        if row[0] is "Other" | "The" { break }
+        at = target_in(row, survey)
+        units = survey.targets[at].limit.units
+        expect hundredths(row[2]) == units
+        expect hundredths(row[4]) == min(units + units.ceil_div(10), 9999)
+
+        second = run_on(with_limit(survey, at, hundredths(row[4])))
+        expect hundredths(row[5]) == max(cost - total_cost(survey, second.stdout), 0)
+        if hundredths(row[5]) > 0 { savings += 1 }
+      }
+    }
+
+    expect savings >= 10
+  })
+}
+
+test "the report accounts for the cost that no listed target drives" with scenarios {
+  with_tool(() => {
+    write_file("targets", "indicator,region,margin\nnets,*,99%\n")
+    expect run_command(arguments).stdout.ends_with(
+      "budget\nNone stands out.\nThe minimum of two villages in each region takes 100.0%.\n"
+    )
+
+    // Each of twelve regions takes 49 villages, of which two are its minimum.
+    var regions = "region,villages,households,village_cost,household_cost,nonresponse\n"
+    for at in 0..12 { regions += "r{at},100,9000,300,20,0%\n" }
+    write_file("regions", regions)
+    write_file("targets", targets_file)
+    rows = rows_under(run_command(arguments).stdout, "Targets that drive")
+    expect rows.size == 12 and rows[..10].all(row => row[3] == "8.0%")
+    expect rows[10].join(" ") == "Other targets take 16.0% of the cost."
+    expect rows[11].last() == "4.1%."
   })
 }
