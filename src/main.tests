@@ -323,3 +323,37 @@ test "the report accounts for the cost that no listed target drives" with scenar
     expect rows[11].last() == "4.1%."
   })
 }
+
+test "each best possible margin is accepted as a limit, and a hundredth less is refused"
+    with scenarios {
+  kind = each(Kind.all)
+  with_tool(() => {
+    var checked = 0
+    for seed in 0..25 {
+      var survey = generated(kind, seed)
+      for at in 0..survey.targets.size { survey = with_limit(survey, at, 1) }
+      missed = survey.targets.filter(each => not model.meets(survey, each, survey.largest_plan()))
+      if missed.is_empty() { continue }
+
+      refusal = run_on(survey)
+      expect refusal.exit_code == 1 and refusal.stdout == ""
+      rows = rows_under(refusal.stderr, "Refused").filter(row => row[2].starts_with("±"))
+      expect rows.map(row => target_in(row, survey)).sorted().map(at => survey.targets[at])
+        == missed
+
+      for row in rows {
+        survey = with_limit(survey, target_in(row, survey), hundredths(row[3]))
+      }
+
+      expect run_on(survey).exit_code == 0
+      for row in rows {
+        narrower = run_on(with_limit(survey, target_in(row, survey), hundredths(row[3]) - 1))
+        expect narrower.exit_code == 1
+        expect rows_under(narrower.stderr, "Refused")[0][..2] == row[..2]
+        checked += 1
+      }
+    }
+
+    expect checked >= 20
+  })
+}

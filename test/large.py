@@ -77,12 +77,24 @@ def variance(indicator, area):
     return percent / 100 * (1 - percent / 100) * (sampled - census)
 
 
+def exact_margin(indicator, area):
+    return 100 * NormalDist().inv_cdf(0.975) * math.sqrt(variance(indicator, area))
+
+
 assert len(margins) == len(limits)
 for indicator, area, margin, limit in margins:
-    exact = 100 * NormalDist().inv_cdf(0.975) * math.sqrt(variance(indicator, area))
+    exact = exact_margin(indicator, area)
     assert float(margin) - 0.01 < exact <= float(margin), (indicator, area, exact)
     assert float(margin) <= float(limit) == limits[indicator, area], (indicator, area)
 
 excess = float(re.search(r"at most (\S+)% above", report)[1])
 assert 0 <= excess < 1, excess
 assert len(drivers) >= 2
+
+# A refusal of this size still names every target that the largest sample misses.
+write("targets.csv", "indicator,region,margin", [f"{i},{r},0.01%" for i, r in limits])
+refusal = subprocess.run(command, encoding="utf-8", capture_output=True)
+assert refusal.returncode == 1 and refusal.stdout == "", refusal.returncode
+named = [tuple(line.split()[:2]) for line in refusal.stderr.splitlines()[2:-1]]
+plan = {name: (r.villages, r.households // r.villages) for name, r in regions.items()}
+assert sorted(named) == sorted(key for key in limits if exact_margin(*key) > 0.01)
