@@ -82,6 +82,29 @@ test "each unreachable target is named, and its best possible margin is then acc
   })
 }
 
+// Two households are approached and 0.8 are expected to respond.
+test "a refusal says so when a best possible margin is too wide to be a limit" with scenarios {
+  stderr = """
+    Refused: even the largest allowed sample misses these targets.
+    Indicator  Area   Limit  Best possible
+    nets       Teso  ±10.00        ±109.57
+    Widen each limit to at least its best possible margin, or raise any caps on the sample.
+    A limit must be below ±100, so drop any target whose best margin stays at 100 or more.
+
+    """
+  with_tool(() => {
+    write_file(
+      "regions",
+      """
+        region,villages,households,village_cost,household_cost,nonresponse,max_villages,max_per_village
+        Teso,100,900000,300,20,60%,2,1
+        """,
+    )
+    write_file("rates", "indicator,region,rate,icc\nnets,*,50%,0\n")
+    expect run_command(arguments) == CommandResult { exit_code: 1, stderr }
+  })
+}
+
 test "bad input exits with 2, and says where it is" with scenarios {
   with_tool(() => {
     expect run_command("regions rates x")

@@ -3,7 +3,7 @@ import unicode
 import ./allocation { Allocation, Unreachable }
 import ./drivers { Drivers }
 import ./precision
-import ./survey { Area, Cents, Percent, Sample, Survey }
+import ./survey { Area, Cents, Limit, Percent, Sample, Survey }
 
 pub fn plan(survey: Survey, found: Allocation, confidence: Percent) -> Text {
   level = confidence.text().without_trailing_zeros()
@@ -19,18 +19,26 @@ pub fn plan(survey: Survey, found: Allocation, confidence: Percent) -> Text {
 pub fn refusal(survey: Survey, unreachable: Unreachable) -> Text {
   largest = survey.largest_plan()
   var rows: List<List<Text>> = [["Indicator", "Area", "Limit", "Best possible"]]
+  var is_past_any_limit = false
   for target in unreachable.targets {
+    best = precision.margin(survey, target.indicator, target.area, largest)
+    if Limit.of(best) is none { is_past_any_limit = true }
     rows.push([
       survey.indicators[target.indicator].name,
       area_name(survey, target.area),
       points(target.limit),
-      points(precision.margin(survey, target.indicator, target.area, largest)),
+      points(best),
     ])
   }
 
-  "Refused: even the largest allowed sample misses these targets.\n"
+  var text = "Refused: even the largest allowed sample misses these targets.\n"
     + lay_out(rows, name_columns: 2)
     + "Widen each limit to at least its best possible margin, or raise any caps on the sample."
+  if is_past_any_limit {
+    text += "\nA limit must be below ±100, so drop any target whose best margin stays at 100 or more."
+  }
+
+  text
 }
 
 fn sample_table(survey: Survey, samples: [Sample]) -> Text {
