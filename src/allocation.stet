@@ -50,6 +50,15 @@ pub fn allocate(survey: Survey) -> Allocation {
     }
   }
 
+  // The caps hold, and no village is asked for more households than the average one has.
+  claim if succeeds {
+    every at, region in survey.regions {
+      result.plan[at].per_village * region.villages <= region.households
+        and (if region.max_villages is some(cap) { result.plan[at].villages <= cap })
+        and (if region.max_per_village is some(cap) { result.plan[at].per_village <= cap })
+    }
+  }
+
   // Nothing is spare: take away any villages or households, in any regions, and a target is missed.
   claim if succeeds {
     every smaller: List<Sample> {

@@ -47,6 +47,10 @@ pub fn Region.allows(self, sample: Sample) -> Bool {
 pub fn Region.largest_sample(self) -> Sample {
   claim every sample: Sample { @allows(sample) == sample.is_within(result) }
 
+  // Only a cap or what exists keeps it from being larger, so no target is refused for less.
+  claim result.villages == @villages or result.villages == @max_villages
+  claim (result.per_village + 1) * @villages > @households or result.per_village == @max_per_village
+
   village_size = @households / @villages
   Sample {
     villages: min(@villages, @max_villages else @villages),
@@ -115,7 +119,9 @@ pub spec fn Survey.allows(self, plan: [Sample]) -> Bool {
 
 // The plan has no more villages than the other in any region, and no more households in each.
 pub spec fn plan_is_within(plan: [Sample], other: [Sample]) -> Bool {
-  plan.size == other.size and every at, sample in plan { sample.is_within(other[at]) }
+  plan.size == other.size and every at, sample in plan {
+    sample.villages <= other[at].villages and sample.per_village <= other[at].per_village
+  }
 }
 
 pub fn Survey.smallest_plan(self) -> List<Sample> { List.filled(@regions.size, smallest_sample) }
