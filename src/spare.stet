@@ -57,6 +57,8 @@ fn cut_by(survey: Survey, plan: [Sample], at: Size, step: Int) -> List<Sample>? 
     var fewer_villages = copy plan
     fewer_villages[at].villages -= step
     if precision.meets_all(survey, fewer_villages) { return fewer_villages }
+
+    // So no plan with still fewer villages here meets them.
     proof smaller_plans_miss(survey, fewer_villages)
   }
 
@@ -64,6 +66,8 @@ fn cut_by(survey: Survey, plan: [Sample], at: Size, step: Int) -> List<Sample>? 
     var fewer_households = copy plan
     fewer_households[at].per_village -= step
     if precision.meets_all(survey, fewer_households) { return fewer_households }
+
+    // So no plan with still fewer households here meets them.
     proof smaller_plans_miss(survey, fewer_households)
   }
 
