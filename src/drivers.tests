@@ -39,6 +39,12 @@ test "drivers past the tenth are added together" {
   expect found.largest.size == 10 and found.others_share.is_near(2.0 / 12.0 * 95.0 / 97.0, 1e-9)
 }
 
+// The search seldom does that, so this gives the first plan a cost that's too low.
+test "nothing is saved if the search ends at a dearer plan for the wider limit" {
+  survey = survey_of([region(10_000_000, 100_000_000)], 0.5, 1.0, [regional(0, 10)])
+  expect saving_with(survey, 0, 11, cost: 79 * 32_000) == 0
+}
+
 test "the narrowest and the widest limits can be widened" {
   expect widen(0.01) == 0.02 and widen(95) == 99.99
 }

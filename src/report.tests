@@ -1,7 +1,10 @@
 // These tests read the figures back from the report's text.
-import ./fixtures { Scale, country, random_survey, sample, tiny, with_lopsided_prices }
+import ./fixtures {
+  Scale, country, random_survey, region, sample, survey_of, tiny, with_lopsided_prices,
+}
 import ./model
 import ./printed { hundredths }
+import ./survey { Region }
 
 // The figure is true of the cheapest plan, and it's the least that the lower bound supports.
 fn check_excess(survey: Survey, found: Allocation, cheapest: Cents) {
@@ -54,6 +57,13 @@ test "the excess that's printed holds in a single region of a real size" {
   survey = each(ordinary, with_lopsided_prices(ordinary, seed))
   cheapest = cheapest_in_one_region(survey) else return
   check_excess(survey, allocation.allocate(survey), cheapest)
+}
+
+test "costs show decimals if any one price has them" {
+  whole = region(10, 100)
+  other = each(Region { ..whole, village_cost: 300.05 }, Region { ..whole, household_cost: 20.05 })
+  expect money(survey_of([whole, other], 0.5, 0.1), 123_405) == "1,234.05"
+  expect money(survey_of([whole, whole], 0.5, 0.1), 123_400) == "1,234"
 }
 
 test max_excess {
