@@ -21,4 +21,6 @@
 - A rate of 0% or 100% is refused, since any sample would seem to measure it exactly. So are 100% nonresponse, a margin of 0% or 100%, and a household cost of 0. Travel may be free.
 - Counts go up to a billion and prices up to a trillion, and both may have commas between thousands. Prices and percentages have at most two decimals.
 - A cap that's above what exists has no effect.
+- A best possible margin of 100 points or more can't be entered as a limit. The refusal then says to drop that target, unless raising a cap brings the margin down.
+- "Would save" is never negative. If planning again at the wider limit happens to give a dearer plan, it shows 0.
 - Costs show decimals only if some price has them. Expected responses are shown rounded down, though margins use the exact figure.

@@ -71,15 +71,23 @@ Up to ten targets are listed as driving the budget:
 146 regions with 10 indicators take about 3 seconds. Time grows with the square of the regions, so 500 take about 35 seconds.
 
 ## What's proved, and what's tested
-These are proved of the planner, for every run that finishes:
+These are proved, for every run that finishes. Each margin here is by the program's own variance formula, in floating point.
 - Every region gets whole numbers, at least two villages, and no more villages or households than exist or than its caps allow.
-- The final plan meets every target, by the program's variance formula applied to its whole numbers.
+- The final plan meets every target, by that formula applied to its whole numbers.
+- A target is met exactly when its margin, rounded up for printing, is within its limit.
 - A survey is refused exactly when the largest allowed sample misses a target, and the refusal holds exactly the targets that it misses. No other allowed plan meets any of those.
+- A target is refused exactly when its limit is below its best possible margin.
 - The total cost is exactly the sum of the plan's villages and households at their prices.
+- Nothing is spare. Take away villages, or households per village, in any regions, and a target is missed. A plan that has less of one thing and more of another may still be cheaper.
+- The "at most … above" figure is true if the solver's lower bound is, and is the least that the bound supports. The bound itself is only tested.
+- Exit code 0 means that the whole report for that plan was written, and nothing else. A refusal exits with 1, and writes nothing to standard output.
 
-These are only tested:
+The proofs start from the survey as it was read, and stop at the numbers, before they're put into tables. These are only tested:
 - The variance formula itself, against textbook values, simulated surveys and two separately written forms of it.
-- That the plan is inexpensive and has nothing spare, and that the "at most … above" figure is true. Tiny surveys are compared with every possible plan.
-- The shares and savings of the targets that drive the budget.
-- Reading the files and printing the report. test/large.py recomputes the costs and margins of a printed report from its inputs.
-- That a run finishes, and doesn't crash. Indexes and overflow are checked as it runs.
+- That the plan is inexpensive, and that the lower bound is true. Tiny surveys are compared with every possible plan, and single regions of a real size with their cheapest. The bound and its printed figure are also tried at prices from a cent to a trillion.
+- The targets that drive the budget. Shares are compared with shadow prices that are measured by moving each limit, and printed savings with a second run at the wider limit.
+- Reading the files and printing the report. Surveys are generated, up to the largest counts and prices, and their printed sizes, costs and margins are recomputed from the input. Printed best possible margins are tried as limits. test/large.py audits a report and a refusal for 146 regions.
+- Exit codes 2 and 3. test/run.sh gives the built program output that's closed, full or cut short.
+- That a run finishes, and doesn't crash.
+
+Indexes and overflow are checked as the program runs, and so is that the lower bound isn't above the plan's cost. If one of those checks failed, it would stop with exit code 101.
