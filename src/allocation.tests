@@ -150,3 +150,10 @@ test "the plan is still cheap when nearly all of the room goes to a region that'
   expect found.plan[0] == sample(50, 1)
   expect survey.cost(found.plan) <= found.lower_bound * 1005 / 1000
 }
+
+// 10 points take 96 unrelated answers, and neighbors who answer alike can only raise that.
+test "a village where nobody responds adds no precision" {
+  place = Region { ..region(1_000_000, 90_000_000), nonresponse: each(50, 99) }
+  survey = survey_of([place], 0.5, 1.0, [Target { indicator: 0, area: :region(0), limit: 10 }])
+  expect place.expected_responses(allocate(survey).plan[0]) >= 96
+}
