@@ -1,5 +1,5 @@
 import random
-import ./fixtures { region, sample, survey_of }
+import ./fixtures { extreme_survey, region, sample, survey_of }
 
 test "z scores match the printed tables" {
   expect z_score(90).is_near(1.644854, 1e-6)
@@ -34,24 +34,71 @@ test "the national variance weights each region by its share of households, squa
   expect variance(survey, 0, :national, [sample(10, 1), sample(20, 1)]).is_near(expected, 1e-12)
 }
 
-// Each household copies its village's answer half of the time, so the correlation is a quarter. All
-// villages and households are made alike, so the first few are as good as a random sample.
-test "the variance matches the errors of simulated surveys" {
-  var rng = random.new(1), squared_errors = 0.0
-  for _ in 0..20_000 {
-    var in_region = 0.0, in_sample = 0.0
-    for village in 0..8 {
-      village_answer = rng.float() < 0.3
-      for household in 0..6 {
-        answer = if rng.float() < 0.5 { village_answer } else { rng.float() < 0.3 }
-        if answer { in_region += 1.0 }
-        if answer and village < 5 and household < 4 { in_sample += 1.0 }
+// One survey's error. Two households that both copy their village's answer are alike, so each does
+// with a chance of the correlation's root. All villages and households are made alike, so the first
+// few are as good as a random sample.
+fn simulated_error(
+  edit rng: random.Rng,
+  place: Region,
+  expected: Expectation,
+  chosen: Sample,
+) -> F64 {
+  var in_region = 0.0, in_sample = 0.0, responses = 0.0
+  for village in 0..place.villages {
+    village_answer = rng.float() < expected.rate
+    for household in 0..place.households / place.villages {
+      answer = if rng.float() < expected.icc.sqrt() {
+        village_answer
+      } else {
+        rng.float() < expected.rate
+      }
+
+      if answer { in_region += 1.0 }
+      is_approached = village < chosen.villages and household < chosen.per_village
+      if is_approached and rng.below(10_000) >= place.nonresponse.units {
+        responses += 1.0
+        if answer { in_sample += 1.0 }
       }
     }
-
-    squared_errors += (in_sample / 20.0 - in_region / 48.0).powi(2)
   }
 
-  predicted = region_variance(region(8, 48), Expectation { rate: 0.3, icc: 0.25 }, sample(5, 4))
-  expect (squared_errors / 20_000.0 / predicted).is_near(1.0, 0.03)
+  in_sample / responses - in_region / F64(place.households)
+}
+
+fn simulated_over_predicted(place: Region, icc: F64, chosen: Sample, surveys: Int) -> F64 {
+  expected = Expectation { rate: 0.3, icc }
+  var rng = random.new(1), squared_errors = 0.0
+  for _ in 0..surveys {
+    squared_errors += simulated_error(edit rng, place, expected, chosen).powi(2)
+  }
+
+  squared_errors / F64(surveys) / region_variance(place, expected, chosen)
+}
+
+test "the variance matches the errors of simulated surveys" {
+  expect simulated_over_predicted(region(8, 48), 0.25, sample(5, 4), 20_000).is_near(1.0, 0.03)
+}
+
+test "the variance matches the errors of simulated surveys in which some don't respond" {
+  place = Region { ..region(200, 800), nonresponse: each(20, 60) }
+  chosen = sample(each(150, 200), each(1, 2, 4))
+  expect simulated_over_predicted(place, each(0.0, 0.5, 1.0), chosen, 3000).is_near(1.0, 0.1)
+}
+
+test "responses are never worth more than as many from separate villages" (
+  seed: u32,
+  n: u16,
+  m: u8,
+) {
+  survey = extreme_survey(Int(seed))
+  for at, place in survey.regions {
+    expected = survey.indicators[0].by_region[at]
+    largest = place.largest_sample()
+    chosen = sample(min(2 + Int(n), largest.villages), min(1 + Int(m), largest.per_village))
+    responses = F64(chosen.villages * chosen.per_village) * (1.0 - F64(place.nonresponse) / 100.0)
+    census = expected.icc / F64(place.villages) + (1.0 - expected.icc) / F64(place.households)
+    spread = expected.rate * (1.0 - expected.rate)
+    worth = 1.0 / (region_variance(place, expected, chosen) / spread + census)
+    expect worth <= responses * (1.0 + 1e-9)
+  }
 }
