@@ -9,29 +9,29 @@ Margins are at 95% confidence, unless you add an option such as `--confidence 90
 
     Sample sizes
     Region    Villages  Per village  Households  Expected responses
-    Kampala         28           12         336                 275
+    Kampala         32           10         320                 262
     Central         81            7         567                 515
     ...
-    Total          335                    2,925               2,659
+    Total          343                    2,856               2,599
 
     Costs
     Region         Travel  Interviews        Total
-    Kampala     5,040,000   7,392,000   12,432,000
+    Kampala     5,760,000   7,040,000   12,800,000
     Central    30,780,000  10,206,000   40,986,000
     ...
-    Total     159,580,000  54,200,000  213,780,000
-    This is at most 0.25% above the cheapest plan that meets the targets.
+    Total     162,800,000  52,765,000  215,565,000
+    This is at most 0.27% above the cheapest plan that meets the targets.
 
     Margins of error, in points, at 95% confidence
     Indicator      Area      Margin   Limit
     bed net use    national   ±2.47   ±2.50
-    bed net use    Kampala    ±7.50   ±7.50
+    bed net use    Kampala    ±7.42   ±7.50
     ...
 
     Targets that drive the budget
     Indicator      Area       Limit  Share of cost  Widened to  Would save
-    clean water    national   ±3.00          69.1%       ±3.30  20,232,000
-    clean water    Karamoja  ±10.00          17.4%      ±11.00   3,010,000
+    clean water    national   ±3.00          69.0%       ±3.30  20,928,000
+    clean water    Karamoja  ±10.00          18.1%      ±11.00   3,035,000
     ...
 
 If even the largest allowed sample misses a target, there's no plan. Each such target is named on standard error, with the best margin that's possible, and the exit code is 1. Add `--confidence 99.9` to the example to see that. Bad input exits with 2, and output that couldn't be written with 3.
@@ -58,9 +58,9 @@ In rates and targets, the region `*` stands for each region that has no row of i
 ## Method
 A region has N villages and H households. A plan visits n villages and approaches m households in each, of which a fraction r respond. For an expected rate p,
 
-    variance = p (1 - p) [ icc (1/n - 1/N) + (1 - icc) (1/(n m r) - 1/H) ]
+    variance = p (1 - p) [ icc (1/n - 1/N) + (1 - icc) (1/(n m r) - 1/H) + icc (1 - r)/(n m r) ]
 
-That's the usual design effect, corrected for a finite population. The national variance adds up the regions', each times the square of its share of households. A margin is z times the square root, rounded up to 0.01. NOTES.md lists what this assumes.
+That's the usual design effect, corrected for a finite population. The last term is there because some villages give more responses than others, by chance, and some may give none. The national variance adds up the regions', each times the square of its share of households. A margin is z times the square root, rounded up to 0.01. NOTES.md lists what this assumes.
 
 The command solves for the cheapest plan in fractions, rounds it, repairs any target that rounding broke, and trims what's spare. The result may not be the very cheapest, so the report says how far above that it can be.
 

@@ -114,7 +114,8 @@ fn variance_from(survey: Survey, target: Target, at: Size, ideal: FractionalSamp
 
   expected = survey.indicators[target.indicator].by_region[at]
   responses = ideal.per_village * (1.0 - F64(place.nonresponse) / 100.0)
-  design_effect = 1.0 + (responses - 1.0) * expected.icc
+  responding_neighbors = responses * (1.0 - 1.0 / ideal.per_village)
+  design_effect = 1.0 + responding_neighbors * expected.icc
   spread = expected.rate * (1.0 - expected.rate)
   weight * weight * spread * design_effect / (ideal.villages * responses)
 }

@@ -6,8 +6,9 @@ import ./model
 import ./printed { hundredths, rows_under }
 import ./survey { Area, Percent, Region, Sample, Target }
 
-// Neighbors all answer alike, so the variance in n of Teso's villages is 0.25 * (1/n - 1/100). It
-// gives a margin of 10 points at 48.989 villages.
+// Neighbors all answer alike, so with a response from each of k of Teso's villages, the variance is
+// 0.25 * (1/k - 1/100). It gives a margin of 10 points at 48.989 responses, or 54.432 villages.
+// In fractions, 53.258 villages of 1.275 households are the cheapest way to that margin.
 const regions_file = """
   region,villages,households,village_cost,household_cost,nonresponse,max_villages
   Teso,100,9000,300,20.50,10%,80
@@ -31,27 +32,27 @@ test "a plan that was worked out by hand" with scenarios {
   stdout = """
     Sample sizes
     Region  Villages  Per village  Households  Expected responses
-    Teso          49            1          49                  44
+    Teso          55            1          55                  49
     Ssese          2            1           2                   2
-    Total         51                       51                  46
+    Total         57                       57                  51
 
     Costs
     Region     Travel  Interviews      Total
-    Teso    14,700.00    1,004.50  15,704.50
+    Teso    16,500.00    1,127.50  17,627.50
     Ssese    1,000.00       60.00   1,060.00
-    Total   15,700.00    1,064.50  16,764.50
-    This is at most 0.03% above the cheapest plan that meets the targets.
+    Total   17,500.00    1,187.50  18,687.50
+    This is at most 1.40% above the cheapest plan that meets the targets.
 
     Margins of error, in points, at 95% confidence
     Indicator  Area      Margin   Limit
-    nets       national   ±9.00    none
-    nets       Teso      ±10.00  ±10.00
+    nets       national   ±8.91    none
+    nets       Teso       ±9.90  ±10.00
     nets       Ssese      ±0.00  ±10.00
 
     Targets that drive the budget
     Indicator  Area   Limit  Share of cost  Widened to  Would save
-    nets       Teso  ±10.00          89.9%      ±11.00    1,282.00
-    The minimum of two villages in each region takes 10.1%.
+    nets       Teso  ±10.00          90.9%      ±11.00    1,602.50
+    The minimum of two villages in each region takes 9.1%.
 
     """
   with_tool(() => { expect run_command(arguments) == CommandResult { stdout } })
@@ -60,7 +61,7 @@ test "a plan that was worked out by hand" with scenarios {
 test "a higher confidence takes more villages" with scenarios {
   with_tool(() => {
     output = run_command("{arguments} --confidence 99").stdout
-    expect output.contains("\nTeso          63 ") and output.contains("at 99% confidence")
+    expect output.contains("\nTeso          70 ") and output.contains("at 99% confidence")
   })
 }
 
@@ -69,15 +70,15 @@ test "each unreachable target is named, and its best possible margin is then acc
   stderr = """
     Refused: even the largest allowed sample misses these targets.
     Indicator  Area      Limit  Best possible
-    nets       national  ±4.40          ±4.41
-    nets       Teso      ±1.00          ±4.90
+    nets       national  ±4.40          ±4.43
+    nets       Teso      ±1.00          ±4.92
     Widen each limit to at least its best possible margin, or raise any caps on the sample.
 
     """
   with_tool(() => {
     write_file("targets", "indicator,region,margin\nnets,*,1%\nnets,national,4.4%\n")
     expect run_command(arguments) == CommandResult { exit_code: 1, stderr }
-    write_file("targets", "indicator,region,margin\nnets,*,4.9%\nnets,national,4.41%\n")
+    write_file("targets", "indicator,region,margin\nnets,*,4.92%\nnets,national,4.43%\n")
     expect run_command(arguments).stdout.contains("\nTeso          80 ")
   })
 }

@@ -3,7 +3,8 @@ import ./fixtures { sample }
 import ./survey { Area, Region, Sample, Survey, Target }
 
 // In percentage points, and not rounded. The variance is in Cochran's form, from the variance of
-// village means and the variance inside a village.
+// village means and the variance inside a village. Each village counts by its responses, which are
+// binomial, and their relative variance inflates the part that neighbors share.
 pub fn margin(survey: Survey, indicator: Int, area: Area, plan: [Sample]) -> F64 {
   var households = 0.0, variance_of_total = 0.0
   for at, place in survey.regions {
@@ -11,10 +12,14 @@ pub fn margin(survey: Survey, indicator: Int, area: Area, plan: [Sample]) -> F64
     expected = survey.indicators[indicator].by_region[at]
     size = F64(place.households) / F64(place.villages)
     inside = expected.rate * (1.0 - expected.rate) * (1.0 - expected.icc)
-    of_means = expected.rate * (1.0 - expected.rate) * expected.icc + inside / size
+    shared = expected.rate * (1.0 - expected.rate) * expected.icc
+    of_means = shared + inside / size
     n = F64(plan[at].villages)
     m = F64(plan[at].per_village) * (1.0 - F64(place.nonresponse.units) / 10_000.0)
-    variance = (1.0 - n / F64(place.villages)) * of_means / n + (1.0 - m / size) * inside / (n * m)
+    relative_variance = F64(place.nonresponse.units) / 10_000.0 / m
+    variance = (1.0 - n / F64(place.villages)) * of_means / n
+      + (1.0 - m / size) * inside / (n * m)
+      + relative_variance * shared / n
     households += F64(place.households)
     variance_of_total += F64(place.households).powi(2) * variance
   }

@@ -30,11 +30,18 @@ pub fn within_villages(expected: Expectation) -> Fraction {
   expected.rate * (1.0 - expected.rate) * (1.0 - expected.icc)
 }
 
+// By chance, some villages give more responses than others, and some may give none. That adds this
+// much to each response's variance.
+pub fn uneven_response(region: Region, expected: Expectation) -> Fraction {
+  between_villages(expected) * (1.0 - region.response_rate())
+}
+
 // The variance of a rate from a two-stage sample, drawn without replacement at both stages.
 pub fn region_variance(region: Region, expected: Expectation, sample: Sample) -> F64 {
   responses = F64(sample.households()) * region.response_rate()
   between_villages(expected) * sampling_factor(F64(sample.villages), F64(region.villages))
     + within_villages(expected) * sampling_factor(responses, F64(region.households))
+    + uneven_response(region, expected) / responses
 }
 
 fn sampling_factor(sampled: F64, existing: F64) -> F64 { 1.0 / sampled - 1.0 / existing }

@@ -7,10 +7,11 @@ test "z scores match the printed tables" {
   expect z_score(99.99).is_near(3.890592, 1e-6)
 }
 
+// Of the 24 others who are approached in a respondent's village, 19.2 are expected to respond.
 test "in a huge region, the variance is the textbook one with Kish's design effect" {
   huge = Region { ..region(10_000_000, 1_000_000_000), nonresponse: 20 }
   found = region_variance(huge, Expectation { rate: 0.3, icc: 0.1 }, sample(30, 25))
-  expect found.is_near(0.3 * 0.7 / 600.0 * (1.0 + 19.0 * 0.1), 1e-8)
+  expect found.is_near(0.3 * 0.7 / 600.0 * (1.0 + 19.2 * 0.1), 1e-8)
 }
 
 test "385 unrelated households give 5 points, and 384 just miss" {

@@ -42,7 +42,8 @@ fn Constraint.new(survey: Survey, target: Target) -> Constraint {
     expected = survey.indicators[target.indicator].by_region[at]
     between = weight * precision.between_villages(expected)
     within = weight * precision.within_villages(expected)
-    terms.push((at, Curve { between, within: within / region.response_rate() }))
+    per_response = within + weight * precision.uneven_response(region, expected)
+    terms.push((at, Curve { between, within: per_response / region.response_rate() }))
 
     // The correction for a finite population is the same for any sample.
     room += between / F64(region.villages) + within / F64(region.households)

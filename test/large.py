@@ -71,8 +71,8 @@ def variance(indicator, area):
         total = sum(region.households for region in regions.values())
         return sum((r.households / total) ** 2 * variance(indicator, a) for a, r in regions.items())
     region, (n, m), (percent, icc) = regions[area], plan[area], rates[indicator, area]
-    responses = m * (1 - region.nonresponse / 100)
-    sampled = (1 + (responses - 1) * icc) / (n * responses)
+    responding = 1 - region.nonresponse / 100
+    sampled = (1 + (m - 1) * responding * icc) / (n * m * responding)
     census = (1 + (region.households / region.villages - 1) * icc) / region.households
     return percent / 100 * (1 - percent / 100) * (sampled - census)
 

@@ -29,7 +29,14 @@ proof fn responses_rise(fewer: Int, more: Int, existing: Int, rate: F64) {
 
 proof fn stages_add_up(low: F64, high: F64, less: F64, more: F64) {
   require are_in_order(low, high, 2e6), are_in_order(less, more, 2e6)
-  claim are_in_order(low + less, high + more, 5e6)
+  claim are_in_order(low + less, high + more, 4.5e6)
+}
+
+proof fn unevenness_falls(low: F64, high: F64, spread: F64, fewer: F64, more: F64) {
+  require are_in_order(low, high, 4.5e6), 0.0 <= spread <= 1.0, 1e-5 <= fewer <= more <= 1e9
+  claim are_in_order(low + spread / more, high + spread / fewer, 5e6)
+
+  prove 0.0 <= spread / more <= spread / fewer <= 2e5
 }
 
 proof fn region_variance_falls(
@@ -62,6 +69,15 @@ proof fn region_variance_falls(
     between * sampling_factor(F64(smaller.villages), F64(region.villages)),
     within * sampling_factor(more, F64(region.households)),
     within * sampling_factor(fewer, F64(region.households)),
+  )
+  unevenness_falls(
+    between * sampling_factor(F64(larger.villages), F64(region.villages))
+      + within * sampling_factor(more, F64(region.households)),
+    between * sampling_factor(F64(smaller.villages), F64(region.villages))
+      + within * sampling_factor(fewer, F64(region.households)),
+    uneven_response(region, expected),
+    fewer,
+    more,
   )
 }
 
