@@ -157,3 +157,36 @@ test "a village where nobody responds adds no precision" {
   survey = survey_of([place], 0.5, 1.0, [Target { indicator: 0, area: :region(0), limit: 10 }])
   expect place.expected_responses(allocate(survey).plan[0]) >= 96
 }
+
+// In fractions, the second region gets nearly all of its villages, with a little over 2 households.
+test "rounding one region's households down isn't made up for at great cost in another" {
+  survey = Survey {
+    regions: [
+      Region {
+        ..region(97, 21_146),
+        village_cost: 1_314_000,
+        household_cost: 57_000,
+        nonresponse: 35,
+        max_villages: 30,
+      },
+      Region {
+        ..region(640, 87_040),
+        village_cost: 48_000,
+        household_cost: 60_000,
+        nonresponse: 21,
+      },
+    ],
+    indicators: [
+      Indicator {
+        name: "nets",
+        by_region: [Expectation { rate: 0.88, icc: 0.09 }, Expectation { rate: 0.25, icc: 0.2 }],
+      },
+    ],
+    targets: [Target { indicator: 0, area: :national, limit: 2.09 }],
+    z_score: 1.96,
+  }
+
+  known = [sample(17, 19), sample(576, 3)]
+  expect model.meets_all(survey, known)
+  expect survey.cost(allocate(survey).plan) <= survey.cost(known)
+}
