@@ -1,4 +1,6 @@
-import ./fixtures { Scale, country, extreme_survey, random_survey, region, sample, survey_of, tiny }
+import ./fixtures {
+  Scale, country, extreme_survey, random_survey, region, sample, short_of_villages, survey_of, tiny,
+}
 import ./model
 import ./survey { Expectation, Indicator, Region }
 
@@ -113,6 +115,12 @@ test "in a single region of a real size, no sample that's 1% cheaper meets the t
       expect not model.meets_all(survey, [sample(min(affordable, largest.villages), m)])
     }
   }
+}
+
+test "when a region is short of villages, no plan that's 2% cheaper meets the targets" {
+  survey = short_of_villages(each(0..200))
+  cheapest = model.cheapest(survey) else panic("the limit can be met")
+  expect survey.cost(allocate(survey).plan) * 100 <= cheapest * 102
 }
 
 test "a limit that only the largest sample meets gets it, and a tighter one is refused" {

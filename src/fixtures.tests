@@ -84,6 +84,29 @@ fn random_expectation(edit rng: random.Rng) -> Expectation {
   Expectation { rate: 0.01 + 0.98 * rng.float(), icc }
 }
 
+// One region has most of the households, and its villages run out at a few households in each. Any
+// shortfall there has to be made up by the other region.
+pub fn short_of_villages(seed: Int) -> Survey {
+  var rng = random.new(seed)
+  minor = Region {
+    ..region(30, 3000 + rng.below(20_000)),
+    village_cost: Amount.units(rng.below(60_000)),
+    max_per_village: 30,
+  }
+
+  major = Region {
+    ..region(50 + rng.below(250), 60_000),
+    village_cost: Amount.units(rng.below(3000)),
+    max_per_village: 6,
+  }
+
+  bare = survey_of([minor, major], 0.5, 0.3 * rng.float())
+  edge =
+    precision.margin(bare, 0, :national, [sample(30, 30), sample(major.villages, 1 + rng.below(4))])
+  limit = Percent.units(edge.units + rng.below(edge.units / 10))
+  Survey { ..bare, targets: [Target { indicator: 0, area: :national, limit }] }
+}
+
 // Counts, prices and rates come from the whole range that the input allows, so samples can be huge
 // and prices lopsided. Each limit can be met, and many by the largest sample alone.
 pub fn extreme_survey(seed: Int) -> Survey {

@@ -1,4 +1,4 @@
-// A plain model for the other modules' tests. It calls nothing of the program's.
+// A plain model for the other modules' tests. Of the program's code, it calls only the proved cost.
 import ./fixtures { sample }
 import ./survey { Area, Region, Sample, Survey, Target }
 
@@ -49,6 +49,30 @@ pub fn every_plan(regions: [Region]) -> List<List<Sample>> {
   }
 
   plans
+}
+
+// The cost of the cheapest plan that meets the targets. It tries everything but the last region's
+// villages, which it finds by bisection.
+pub fn cheapest(survey: Survey) -> i128? {
+  others = survey.regions[..survey.regions.size - 1]
+  last = survey.regions[others.size]
+  most_villages = min(Int(last.villages), last.max_villages else last.villages)
+  most_households = min(last.households / last.villages, last.max_per_village else last.households)
+  var costs = List<i128>()
+  for start in every_plan(others) {
+    for m in 1..=most_households {
+      var too_few = 1, enough = most_villages
+      if not meets_all(survey, start + [sample(enough, m)]) { continue }
+      while too_few + 1 < enough {
+        n = (too_few + enough) / 2
+        if meets_all(survey, start + [sample(n, m)]) { enough = n } else { too_few = n }
+      }
+
+      costs.push(survey.cost(start + [sample(enough, m)]))
+    }
+  }
+
+  costs.min()
 }
 
 // The plans that have one village fewer in one region, or one household fewer in each village.

@@ -1,7 +1,5 @@
 // These tests read the figures back from the report's text.
-import ./fixtures {
-  Scale, country, random_survey, region, sample, survey_of, tiny, with_lopsided_prices,
-}
+import ./fixtures { Scale, country, random_survey, region, survey_of, tiny, with_lopsided_prices }
 import ./model
 import ./printed { hundredths }
 import ./survey { Region }
@@ -33,29 +31,11 @@ test "the excess that's printed holds against every plan of a tiny survey" {
   expect beaten > 0
 }
 
-// For each number of households, this finds the fewest villages by bisection.
-fn cheapest_in_one_region(survey: Survey) -> Cents? {
-  largest = survey.regions[0].largest_sample()
-  var costs = List<Cents>()
-  for m in 1..=largest.per_village {
-    var too_few = 1, enough = Int(largest.villages)
-    if not model.meets_all(survey, [sample(enough, m)]) { continue }
-    while too_few + 1 < enough {
-      n = (too_few + enough) / 2
-      if model.meets_all(survey, [sample(n, m)]) { enough = n } else { too_few = n }
-    }
-
-    costs.push(survey.cost([sample(enough, m)]))
-  }
-
-  costs.min()
-}
-
 test "the excess that's printed holds in a single region of a real size" {
   seed = each(0..100)
   ordinary = random_survey(seed, Scale { ..country, regions: 1 })
   survey = each(ordinary, with_lopsided_prices(ordinary, seed))
-  cheapest = cheapest_in_one_region(survey) else return
+  cheapest = model.cheapest(survey) else return
   check_excess(survey, allocation.allocate(survey), cheapest)
 }
 
