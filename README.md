@@ -62,7 +62,7 @@ A region has N villages and H households. A plan visits n villages and approache
 
 That's the usual design effect, corrected for a finite population. The last term is there because some villages give more responses than others, by chance, and some may give none. The national variance adds up the regions', each times the square of its share of households. A margin is z times the square root, rounded up to 0.01. NOTES.md lists what this assumes.
 
-The command solves for the cheapest plan in fractions, rounds it, repairs any target that rounding broke, and trims what's spare. The result may not be the very cheapest, so the report says how far above that it can be.
+The command solves for the cheapest plan in fractions, rounds it, repairs any target that rounding broke, and trims what's spare. If that may be over 1% above the cheapest, it also tries paying for one more village, or household per village, in a region with cuts in the others. The result may not be the very cheapest, so the report says how far above that it can be.
 
 Up to ten targets are listed as driving the budget:
 - **Share of cost** splits each region's cost, beyond two villages of one household each, among the targets that hold its sample up, by their shadow prices.

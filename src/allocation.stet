@@ -1,10 +1,11 @@
-// From a survey to its plan: refuse what can't be met, solve, round, repair and trim.
+// From a survey to its plan: refuse what can't be met, solve, round, repair, trim and trade.
 import ./draft
 import ./precision
 import ./relaxation
 import ./rounding
 import ./spare
 import ./survey { Cents, Sample, Survey, Target, plan_is_within }
+import ./trade
 
 // The bound and the pulls come from the fractional plan.
 pub data Allocation { plan: List<Sample>, lower_bound: Cents, pulls: List<relaxation.Pull> }
@@ -79,6 +80,7 @@ pub fn allocate(survey: Survey) -> Allocation {
   ideal = relaxation.solve(survey)
   rounded =
     List.filled_by(survey.regions.size, at => rounding.round(survey.regions[at], ideal.samples[at]))
-  plan = spare.remove(survey, draft.trim(survey, draft.repair(survey, rounded)))
+  trimmed = draft.trim(survey, draft.repair(survey, rounded))
+  plan = spare.remove(survey, trade.improve(survey, trimmed, ideal.lower_bound))
   Allocation { plan, lower_bound: ideal.lower_bound, pulls: ideal.pulls }
 }

@@ -166,7 +166,7 @@ test "a village where nobody responds adds no precision" {
   expect place.expected_responses(allocate(survey).plan[0]) >= 96
 }
 
-// In fractions, the second region gets nearly all of its villages, with a little over 2 households.
+// In fractions, the second region gets all of its villages, with between 2 and 3 households.
 test "rounding one region's households down isn't made up for at great cost in another" {
   survey = Survey {
     regions: [

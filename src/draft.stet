@@ -212,8 +212,9 @@ fn Draft.best_saving(self, survey: Survey, at: Size) -> List<Move> {
   best
 }
 
-// Takes savings for as long as the targets stay met. It ends since each saving lowers the cost.
-pub fn trim(survey: Survey, plan: [Sample]) -> List<Sample> {
+// Takes savings for as long as the targets stay met, and looks for none in the `kept` region.
+// It ends since each saving lowers the cost.
+pub fn trim(survey: Survey, plan: [Sample], kept: Size? = none) -> List<Sample> {
   proved require survey.allows(plan), precision.meets_all(survey, plan)
   claim survey.allows(result) and precision.meets_all(survey, result)
 
@@ -221,6 +222,7 @@ pub fn trim(survey: Survey, plan: [Sample]) -> List<Sample> {
   while has_saved {
     has_saved = false
     for at in 0..plan.size {
+      if at == kept { continue }
       moves = draft.best_saving(survey, at)
       if moves.is_empty() { continue }
       cheaper = draft.plan_after(moves)

@@ -54,6 +54,24 @@ pub fn neighbors(region: Region, sample: Sample) -> List<Sample> {
   found
 }
 
+// One more village, and one more household in each village, where there's room for them.
+pub fn steps_up(region: Region, sample: Sample) -> List<Sample> {
+  proved require region.allows(sample)
+  claim every larger in result { region.allows(larger) and sample.is_within(larger) }
+
+  largest = region.largest_sample()
+  var found = List<Sample>()
+  if sample.villages < largest.villages {
+    found.push(Sample { ..sample, villages: sample.villages + 1 })
+  }
+
+  if sample.per_village < largest.per_village {
+    found.push(Sample { ..sample, per_village: sample.per_village + 1 })
+  }
+
+  found
+}
+
 // A large count gets long steps too, so that a search needn't cross thousands one at a time.
 fn counts_near(count: F64) -> List<F64> {
   var counts: List<F64> = [count, count - 1.0, count + 1.0, count - 2.0, count + 2.0], step = 8.0
