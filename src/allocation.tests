@@ -143,9 +143,12 @@ test "the repair succeeds from the smallest plan" {
 // With no fee for a move, this takes tens of millions of them.
 test "a huge sample is repaired and trimmed in long steps" {
   vast = Region { ..region(1_000_000_000, 1_000_000_000), nonresponse: 50 }
-  survey = survey_of([vast, Region { ..vast, village_cost: 900 }], 0.5, 0.1, [
-    Target { indicator: 0, area: :national, limit: 0.01 },
-  ])
+  survey = survey_of(
+    [vast, Region { ..vast, village_cost: each(0, 100, 600, 900, 1500, 2400, 9000) }],
+    0.5,
+    0.1,
+    [Target { indicator: 0, area: :national, limit: 0.01 }],
+  )
   plan = draft.trim(survey, draft.repair(survey, [sample(2, 1), sample(900_000_000, 1)]))
   expect model.meets_all(survey, plan)
   expect survey.cost(plan) <= allocate(survey).lower_bound * 101 / 100
