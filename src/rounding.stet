@@ -73,11 +73,12 @@ pub fn steps_up(region: Region, sample: Sample) -> List<Sample> {
 }
 
 // A large count gets long steps too, so that a search needn't cross thousands one at a time.
+// Each is twice the last, so that a cut finds an offset of at most twice what it needs.
 fn counts_near(count: F64) -> List<F64> {
   var counts: List<F64> = [count, count - 1.0, count + 1.0, count - 2.0, count + 2.0], step = 8.0
   while step * 8.0 <= count {
     counts.extend([count - step, count + step])
-    step *= 8.0
+    step *= 2.0
   }
 
   counts.filter(each => each >= 1.0)
