@@ -44,3 +44,7 @@ test "a bad percentage is refused" {
 test "a bad fraction is refused" {
   expect row_of(each("1.01", "-0.1", "nan", "inf", "5%")).fraction("x") fails Mistake { .. }
 }
+
+test "a price with a point between thousands is refused" {
+  expect row_of("180.000").price("x") fails Mistake { .. }
+}
