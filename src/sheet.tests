@@ -48,3 +48,17 @@ test "a bad fraction is refused" {
 test "a price with a point between thousands is refused" {
   expect row_of("180.000").price("x") fails Mistake { .. }
 }
+
+// The marks between thousands and before decimals, in each style that people write.
+const styles = [("", "."), (",", "."), ("", ","), (".", ","), (" ", ","), ("'", ".")]
+
+test "a number in any style is read as what was meant, or refused" (digits: u16) {
+  cents = Int(digits) * 10.pow(each(0..7))
+  (thousands, point) = each(styles)
+  decimals: Text = if cents % 100 == 0 { "" } else { "{point}{(cents % 100).zero_pad(2)}" }
+  row = row_of((cents / 100).with_commas().replace(",", thousands) + decimals)
+  price = some(row.price("x").units) catch _ { none }
+  count = some(row.count("x") * 100) catch _ { none }
+  expect price == cents or (price is none and (thousands, point) is not ("" | ",", "."))
+  expect count == cents or count is none
+}
