@@ -19,7 +19,7 @@
 - An unknown column is refused, apart from `notes`. So is a second row for the same region, or for the same indicator and region, and a file with no rows.
 - A region with fewer than two villages, or fewer households than villages, is refused as bad input.
 - A rate of 0% or 100% is refused, since any sample would seem to measure it exactly. So are 100% nonresponse, a margin of 0% or 100%, and a household cost of 0. Travel may be free.
-- Counts go up to a billion and prices up to a trillion, and both may have commas between thousands. Prices and percentages have at most two decimals.
+- Counts go up to a billion and prices up to a trillion, and both may have commas between thousands. Prices and percentages have at most two decimals. A percentage may have zeros after those, but a price such as 180.000 is refused, since its point may mark thousands.
 - A cap that's above what exists has no effect.
 - A best possible margin of 100 points or more can't be entered as a limit. The refusal then says to drop that target, unless raising a cap brings the margin down.
 - "Would save" is never negative. If planning again at the wider limit happens to give a dearer plan, it shows 0.

@@ -86,9 +86,17 @@ pub fn Row.count(self, column: Str, at_least: Count = 1) -> Count {
   Count.of(number) else fail @bad_cell(column, wanted)
 }
 
+// Zeros count too, since 180.000 may be meant as thousands.
+fn has_extra_decimals(number: Str) -> Bool {
+  (_, some(decimals)) = number.cut('.') else return false
+  decimals.size > 2 and decimals.bytes.all(byte => byte.is_digit())
+}
+
 pub fn Row.price(self, column: Str) -> Price {
   wanted = "an amount from 0 to a trillion, with at most two decimals"
-  amount = Amount.read(without_thousands(@cell(column))) else fail @bad_cell(column, wanted)
+  number = without_thousands(@cell(column))
+  if has_extra_decimals(number) { fail @bad_cell(column, wanted) }
+  amount = Amount.read(number) else fail @bad_cell(column, wanted)
   Price.of(amount) else fail @bad_cell(column, wanted)
 }
 
