@@ -62,3 +62,7 @@ test "a number in any style is read as what was meant, or refused" (digits: u16)
   expect price == cents or (price is none and (thousands, point) is not ("" | ",", "."))
   expect count == cents or count is none
 }
+
+test "a value in a column with no name is refused" {
+  expect mistake_in("a,b,\n1,2,\n1,0,3\n") == `line 3: "3" is in a column that has no name`
+}
