@@ -66,3 +66,15 @@ test "a number in any style is read as what was meant, or refused" (digits: u16)
 test "a value in a column with no name is refused" {
   expect mistake_in("a,b,\n1,2,\n1,0,3\n") == `line 3: "3" is in a column that has no name`
 }
+
+test "a file is accepted exactly when each value is in a column that's read, or is a note" {
+  var header: List<Text> = ["a", "b"], cells: List<Text> = ["1", "2"]
+  (name, value) = (each("cap", "notes", "", " ", "\u{a0}"), each("7", "x", "", " ", "\u{a0}"))
+  at = each(0..=2)
+  header.insert(at, name)
+  cells.insert(at, value)
+  padding = each("", ",")
+
+  mistake = mistake_in("{header.join(",")}{padding}\n{cells.join(",")}{padding}\n")
+  expect (mistake == "none") == (name is "cap" | "notes" or value is not "7" | "x")
+}
