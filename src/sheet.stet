@@ -29,7 +29,15 @@ fn read_rows(text: Str, required: [Str], optional: [Str]) -> List<Row> {
   while reader.next() {
     if reader.row.all(cell => cell.is_blank()) { continue }
     var cells = Map<Text, Text>()
-    for at, name in reader.names { cells[name] = unicode.trim(reader.row[at]) }
+    for at, name in reader.names {
+      cell = unicode.trim(reader.row[at])
+      if name == "" and cell != "" {
+        fail Mistake { line: reader.line, message: "\"{cell}\" is in a column that has no name" }
+      }
+
+      cells[name] = cell
+    }
+
     found.push(Row { line: reader.line, cells })
   }
 
