@@ -85,6 +85,26 @@ test "of two indicators in one region, one pays for the travel and one for the i
   expect found.largest[1].saving == (48_500 - 100 * 460) * 100
 }
 
+// Water takes all 20 of the first region's villages and 24 of the second's, at one household each,
+// which is 14,080. Nets take 9,520 households in the first region, which are 190,400.
+test "a target that only needs a region's villages isn't charged for its interviews" {
+  survey = Survey {
+    regions: [region(20, 900_000), region(10_000, 100_000)],
+    indicators: [
+      Indicator { name: "nets", by_region: List.filled(2, Expectation { rate: 0.5, icc: 0.0 }) },
+      Indicator { name: "water", by_region: List.filled(2, Expectation { rate: 0.5, icc: 1.0 }) },
+    ],
+    targets: [regional(0, 1), Target { indicator: 1, area: :national, limit: 2 }],
+    z_score: 1.96,
+  }
+
+  planned = allocation.allocate(survey)
+  expect planned.plan == [sample(20, 476), sample(24, 1)]
+  first = find(survey, planned).largest[0]
+  expect first.target == regional(0, 1)
+  expect first.share.is_near(190_400.0 / 204_080.0, 0.01)
+}
+
 data Bracket { low: F64, high: F64 }
 
 // A shadow price is the cost that one more unit of variance would save. The fractional plan's cost
