@@ -1,4 +1,6 @@
-import ./fixtures { country, extreme_survey, random_survey, region, sample, survey_of, tiny }
+import ./fixtures {
+  all_villages_needed, country, extreme_survey, random_survey, region, sample, survey_of, tiny,
+}
 import ./relaxation { FractionalSample }
 import ./survey { Expectation, Indicator, Sample }
 
@@ -103,6 +105,20 @@ test "a target that only needs a region's villages isn't charged for its intervi
   first = find(survey, planned).largest[0]
   expect first.target == regional(0, 1)
   expect first.share.is_near(190_400.0 / 204_080.0, 0.01)
+}
+
+// This owes nothing to how shares are worked out. The allowance is for the cost of rounding.
+test "dropping a target never saves more than its share" {
+  seed = each(0..200)
+  survey = each(random_survey(seed, country), all_villages_needed(seed), extreme_survey(seed))
+  planned = allocation.allocate(survey) catch _ { return }
+  allowance = survey.cost(planned.plan) - planned.lower_bound + planned.lower_bound / 100
+  for at, share in costs_by_target(survey, planned) {
+    var targets = copy survey.targets
+    _ = targets.remove(at)
+    saving = planned.lower_bound - relaxation.solve(Survey { ..survey, targets }).lower_bound
+    expect F64(saving - allowance) <= share
+  }
 }
 
 data Bracket { low: F64, high: F64 }

@@ -107,6 +107,25 @@ pub fn short_of_villages(seed: Int) -> Survey {
   Survey { ..bare, targets: [Target { indicator: 0, area: :national, limit }] }
 }
 
+// A national target needs every village of the larger region, and a regional one needs interviews
+// there.
+pub fn all_villages_needed(seed: Int) -> Survey {
+  var rng = random.new(seed)
+  regions = [region(5 + rng.below(30), 500_000), region(5000, 20_000 + rng.below(200_000))]
+  indicators = [0.3 + 0.7 * rng.float(), 0.05 * rng.float()].map(icc => Indicator {
+    name: "icc {icc}",
+    by_region: List.filled(2, Expectation { rate: 0.5, icc }),
+  })
+
+  bare = Survey { regions, indicators, targets: [], z_score: 1.96 }
+  plan = [sample(regions[0].villages, 10 + rng.below(200)), sample(10 + rng.below(100), 3)]
+  targets = [
+    Target { indicator: 0, area: :national, limit: precision.margin(bare, 0, :national, plan) },
+    Target { indicator: 1, area: :region(0), limit: precision.margin(bare, 1, :region(0), plan) },
+  ]
+  Survey { ..bare, targets }
+}
+
 // Counts, prices and rates come from the whole range that the input allows, so samples can be huge
 // and prices lopsided. Each limit can be met, and many by the largest sample alone.
 pub fn extreme_survey(seed: Int) -> Survey {
