@@ -65,7 +65,7 @@ That's the usual design effect, corrected for a finite population. The last term
 The command solves for the cheapest plan in fractions, rounds it, repairs any target that rounding broke, and trims what's spare. If that may be over 1% above the cheapest, it also tries paying for one more village, or household per village, in a region with cuts in the others. The result may not be the very cheapest, so the report says how far above that it can be.
 
 Up to ten targets are listed as driving the budget:
-- **Share of cost** splits each region's cost, beyond two villages of one household each, among the targets that hold its sample up, by their shadow prices.
+- **Share of cost** splits each region's cost, beyond two villages of one household each, among the targets that hold its sample up, by their shadow prices. Where the villages have run out, a target's need for more of them counts only for what's spent on it.
 - **Would save** comes from planning again with that one limit a tenth wider. It's small or zero if another target then takes over, and savings don't add up.
 
 146 regions with 10 indicators take about 3 seconds. Time grows with the square of the regions, so 500 take about 35 seconds.

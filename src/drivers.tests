@@ -156,6 +156,26 @@ fn variance_from(survey: Survey, target: Target, at: Size, ideal: FractionalSamp
   weight * weight * spread * design_effect / (ideal.villages * responses)
 }
 
+// By target. If the villages have run out, the variance that no number of interviews would remove
+// only counts for as much as is spent on it.
+fn paid_variances(survey: Survey, at: Size, ideal: FractionalSample, prices: [F64]) -> List<F64> {
+  place = survey.regions[at]
+  variances = survey.targets.map(target => variance_from(survey, target, at, ideal))
+  if ideal.villages < F64(place.largest_sample().villages) { return variances }
+
+  endless = FractionalSample { ..ideal, per_village: 1e30 }
+  floors = survey.targets.map(target => variance_from(survey, target, at, endless))
+  var wanted = 0.0, spent = relaxation.cost(place, ideal)
+  for target, price in prices {
+    wanted += price * floors[target]
+    spent -= price * (variances[target] - floors[target])
+  }
+
+  spent = max(spent, ideal.villages * F64(place.village_cost.units))
+  if wanted <= spent { return variances }
+  List.filled_by(prices.size, target => variances[target] - floors[target] * (1.0 - spent / wanted))
+}
+
 fn share_of(own: F64, others: F64) -> F64 {
   if own == 0.0 { 0.0 } else { own / (own + others) }
 }
@@ -167,9 +187,11 @@ fn model_shares(survey: Survey, plan: [Sample]) -> List<Bracket> {
 
   var shares = List.filled(prices.size, Bracket { low: 0.0, high: 0.0 })
   for at, ideal in relaxation.solve(survey).samples {
-    variances = survey.targets.map(target => variance_from(survey, target, at, ideal))
-    lows = List.filled_by(prices.size, target => prices[target].low * variances[target])
-    highs = List.filled_by(prices.size, target => prices[target].high * variances[target])
+    (low_prices, high_prices) = (prices.map(price => price.low), prices.map(price => price.high))
+    least = paid_variances(survey, at, ideal, high_prices)
+    most = paid_variances(survey, at, ideal, low_prices)
+    lows = List.filled_by(prices.size, target => low_prices[target] * least[target])
+    highs = List.filled_by(prices.size, target => high_prices[target] * most[target])
     beyond_minimum = survey.regions[at].cost(plan[at]) - survey.regions[at].cost(sample(2, 1))
     part = F64(beyond_minimum) / F64(survey.cost(plan))
     for target in 0..prices.size {

@@ -16,7 +16,8 @@ const min_price = 1e-30
 
 pub data FractionalSample { villages: F64, per_village: F64 }
 
-// How hard a target pushes a region's sample up: the price of the variance that's left there.
+// How hard a target pushes a region's sample up: the price of the variance that's left there,
+// as far as it's paid for.
 pub data Pull { target: Size, region: Size, strength: F64 }
 
 pub data Relaxation {
@@ -91,12 +92,9 @@ fn best_sample(region: Region, priced: Curve) -> FractionalSample {
   FractionalSample { villages, per_village }
 }
 
-fn best_samples(
-  regions: [Region],
-  constraints: [Constraint],
-  prices: [F64],
-) -> List<FractionalSample> {
-  var priced = List.filled(regions.size, Curve {})
+// The price of each region's variance, over all of the targets.
+fn priced_curves(region_count: Size, constraints: [Constraint], prices: [F64]) -> List<Curve> {
+  var priced = List.filled(region_count, Curve {})
   for target, constraint in constraints {
     for (at, curve) in constraint.terms {
       priced[at].between += prices[target] * curve.between
@@ -104,14 +102,33 @@ fn best_samples(
     }
   }
 
-  List.filled_by(regions.size, at => best_sample(regions[at], priced[at]))
+  priced
 }
 
-fn pulls_of(constraints: [Constraint], prices: [F64], samples: [FractionalSample]) -> List<Pull> {
+// Once a region's villages run out, the pull for more can grow without buying anything. This is the
+// fraction of it that's paid for: the travel, or all of the cost that the pull for interviews
+// leaves.
+fn paid_fraction(region: Region, priced: Curve, sample: FractionalSample) -> F64 {
+  for_villages = priced.between / sample.villages
+  for_interviews = priced.within / (sample.villages * sample.per_village)
+  travel = sample.villages * F64(region.village_cost.units)
+  paid = max(travel, cost(region, sample) - for_interviews)
+  if for_villages <= paid { 1.0 } else { paid / for_villages }
+}
+
+fn pulls_of(
+  regions: [Region],
+  constraints: [Constraint],
+  prices: [F64],
+  samples: [FractionalSample],
+) -> List<Pull> {
+  priced = priced_curves(regions.size, constraints, prices)
   var pulls = List<Pull>()
   for target, constraint in constraints {
-    for (region, curve) in constraint.terms {
-      pulls.push(Pull { target, region, strength: prices[target] * curve.at(samples[region]) })
+    for (at, curve) in constraint.terms {
+      between = curve.between * paid_fraction(regions[at], priced[at], samples[at])
+      strength = prices[target] * Curve { ..curve, between }.at(samples[at])
+      pulls.push(Pull { target, region: at, strength })
     }
   }
 
@@ -149,7 +166,8 @@ pub fn solve(survey: Survey) -> Relaxation {
   var strides = List.filled(constraints.size, Stride {})
   var best_dual = 0.0
   loop {
-    samples = best_samples(survey.regions, constraints, prices)
+    priced = priced_curves(survey.regions.size, constraints, prices)
+    samples = List.filled_by(priced.size, at => best_sample(survey.regions[at], priced[at]))
     loads = constraints.map(constraint => constraint.load(samples))
 
     var total = 0.0, penalty = 0.0, imbalance = 0.0
@@ -166,7 +184,7 @@ pub fn solve(survey: Survey) -> Relaxation {
     is_settled = imbalance <= tolerance * total and loads.all(load => load <= 1.0 + tolerance)
     round += 1
     if is_settled or round == max_rounds {
-      pulls = pulls_of(constraints, prices, samples)
+      pulls = pulls_of(survey.regions, constraints, prices, samples)
       lower_bound = max(whole_cents(best_dual), survey.cost(survey.smallest_plan()))
       return Relaxation { samples, pulls, lower_bound }
     }
