@@ -80,7 +80,8 @@ These are proved, for every run that finishes. Each margin here is by the progra
 - The total cost is exactly the sum of the plan's villages and households at their prices.
 - Nothing is spare. Take away villages, or households per village, in any regions, and a target is missed. A plan that has less of one thing and more of another may still be cheaper.
 - The "at most … above" figure is true if the solver's lower bound is, and is the least that the bound supports. The bound itself is only tested.
-- Exit code 0 means that the whole report for that plan was written, and nothing else. A refusal exits with 1, and writes nothing to standard output.
+- Apart from `--help`, exit code 0 means that the whole report for that plan was written, and nothing else. The plan and the report are given the confidence that was asked for. Turning that into z is only tested.
+- A refusal is sent to standard error, exits with 1, and writes nothing to standard output.
 
 The proofs start from the survey as it was read, and stop at the numbers, before they're put into tables. These are only tested:
 - The variance formula itself, against textbook values, simulated surveys and two separately written forms of it.

@@ -34,6 +34,10 @@ fn load<T: Owned>(file: cli.File, parse: fn(Str) -> T fails Mistake) -> T {
 }
 
 fn load_survey(options: Options) -> Survey {
+  claim if succeeds {
+    identical(result.z_score, precision.z_score(options.confidence))
+  }
+
   regions = load(options.regions, text => input.read_regions(text))
   indicators = load(options.rates, text => input.read_rates(text, regions))
   targets = load(options.targets, text => input.read_targets(text, regions, indicators))
@@ -41,14 +45,16 @@ fn load_survey(options: Options) -> Survey {
 }
 
 fn main() -> u8 {
+  // `--help` ends the program in `cli.read`, so these claims don't cover it.
   // Success means that all of the report was written, for the planner's plan, and nothing else was.
   claim if result == 0 {
-    any load_survey(_) returned survey {
+    any load_survey(asked) returned survey {
       any allocation.allocate(planned) returned found {
-        any report.plan(described, shown, _) returned text {
+        any report.plan(described, shown, level) returned text {
           identical(planned, survey)
             and identical(described, survey)
             and identical(shown, found)
+            and level == asked.confidence
             and io.printed() == text.bytes
         }
       }
@@ -57,6 +63,14 @@ fn main() -> u8 {
 
   // A refusal never comes with a plan, or looks like success.
   claim if report.refusal called { result == refused and io.printed() == "".bytes }
+
+  // Every survey that's read is planned, and if the planner refuses it, the user is told why.
+  claim after load_survey(_) returned _ { allocation.allocate called }
+  claim after allocation.allocate(planned) failed allocation.Unreachable(missed) {
+    any report.refusal(described, named) returned text {
+      identical(described, planned) and identical(named, missed) and io.print_error(text) called
+    }
+  }
 
   options = cli.read<Options>("allocate") catch e { return cli.report(e) }
   survey = load_survey(options) catch e {
