@@ -35,8 +35,6 @@ proof fn stages_add_up(low: F64, high: F64, less: F64, more: F64) {
 proof fn unevenness_falls(low: F64, high: F64, spread: F64, fewer: F64, more: F64) {
   require are_in_order(low, high, 4.5e6), 0.0 <= spread <= 1.0, 1e-5 <= fewer <= more <= 1e9
   claim are_in_order(low + spread / more, high + spread / fewer, 5e6)
-
-  prove 0.0 <= spread / more <= spread / fewer <= 2e5
 }
 
 proof fn region_variance_falls(
