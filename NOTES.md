@@ -4,7 +4,9 @@
 - **Is a population counted in people or in households?** In households here, since they are what's sampled. A national rate weights each region by its households.
 - **How many households exist in a village?** The input has totals and no list of villages, so a plan asks for at most the region's average, rounded down. Where villages differ much in size, give the smallest as `max_per_village`.
 - **Do "interviews per village" include those who don't respond?** Yes. The plan counts the households to approach, and each is paid for. Only those expected to respond add precision.
-- **What is an error limit?** Half the width of a normal confidence interval, in percentage points, for each target by itself. That's optimistic for a region with very few villages, or a rate near 0% or 100%, and it leaves out any bias from nonresponse.
+- **What is an error limit?** Half the width of a normal confidence interval, in percentage points, for each target by itself. That's optimistic for a region with very few villages or responses, or a rate near 0% or 100%, and it leaves out any bias from nonresponse.
+- **Should a region have a least number of responses?** It has none here, beyond two villages of one household. So ±10 points on a rate of 98% can get just 12 households, who will most often all say yes.
+- **How near the cheapest is "inexpensive"?** No figure is promised, and the report says how far off a plan can be. Where several regions have only a handful of villages, a plan can on rare occasions be a tenth above the cheapest. An exact search would be much slower.
 
 ## Rules that must always hold
 1. We're never sent to more villages, or more households, than exist or than we allowed.

@@ -34,7 +34,7 @@ Margins are at 95% confidence, unless you add an option such as `--confidence 90
     clean water    Karamoja  ±10.00          18.1%      ±11.00   3,035,000
     ...
 
-If even the largest allowed sample misses a target, there's no plan. Each such target is named on standard error, with the best margin that's possible, and the exit code is 1. Add `--confidence 99.9` to the example to see that. Bad input exits with 2, and output that couldn't be written with 3.
+If even the largest allowed sample misses a target, there's no plan. Each such target is named on standard error, with the best margin that's possible, and the exit code is 1. Add `--confidence 99.9` to the example to see that. Bad input exits with 2, and a report that couldn't be written with 3. A reader that goes away, as `head` does, gives 141, and `--help` gives 101 if it can't be written.
 
 ## Input
 There are three CSV files. Write each percentage with its % sign.
@@ -62,13 +62,13 @@ A region has N villages and H households. A plan visits n villages and approache
 
 That's the usual design effect, corrected for a finite population. The last term is there because some villages give more responses than others, by chance, and some may give none. The national variance adds up the regions', each times the square of its share of households. A margin is z times the square root, rounded up to 0.01. NOTES.md lists what this assumes.
 
-The command solves for the cheapest plan in fractions, rounds it, repairs any target that rounding broke, and trims what's spare. If that may be over 1% above the cheapest, it also tries paying for one more village, or household per village, in a region with cuts in the others. The result may not be the very cheapest, so the report says how far above that it can be.
+The command solves for the cheapest plan in fractions, rounds it, repairs any target that rounding broke, and trims what's spare. If that may be over 1% above the cheapest, it also tries paying for one more village, or household per village, in a region with cuts in the others. The result may not be the very cheapest, so the report says how far above that it can be. That figure compares it with the plan in fractions, so it can be large even for the cheapest plan, as when villages run out at one or two households each.
 
 Up to ten targets are listed as driving the budget:
 - **Share of cost** splits each region's cost, beyond two villages of one household each, among the targets that hold its sample up, by their shadow prices. Where the villages have run out, a target's need for more of them counts only for what's spent on it.
 - **Would save** comes from planning again with that one limit a tenth wider. It's small or zero if another target then takes over, and savings don't add up.
 
-146 regions with 10 indicators take about 3 seconds. Time grows with the square of the regions, so 500 take about 35 seconds.
+146 regions with 10 indicators take about 3 seconds. Time grows with the square of the regions or faster, so 500 can take two minutes, and thousands aren't practical.
 
 ## What's proved, and what's tested
 These are proved, for every run that finishes. Each margin here is by the program's own variance formula, in floating point.
@@ -84,11 +84,11 @@ These are proved, for every run that finishes. Each margin here is by the progra
 - A refusal is sent to standard error, exits with 1, and writes nothing to standard output.
 
 The proofs start from the survey as it was read, and stop at the numbers, before they're put into tables. These are only tested:
-- The variance formula itself, against textbook values, simulated surveys and two separately written forms of it.
-- That the plan is inexpensive, and that the lower bound is true. Tiny surveys are compared with every possible plan, and single regions of a real size with their cheapest. The bound and its printed figure are also tried at prices from a cent to a trillion.
-- The targets that drive the budget. Shares are compared with shadow prices that are measured by moving each limit, and printed savings with a second run at the wider limit.
+- The variance formula itself, against textbook values, simulated surveys with and without nonresponse, and two other forms of it. No responses may count for more than as many from separate villages.
+- That the plan is inexpensive, and that the lower bound is true. Tiny surveys are compared with every possible plan, and single regions of a real size, or pairs in which one runs out of villages, with their cheapest. The bound and its printed figure are also tried at prices from a cent to a trillion.
+- The targets that drive the budget. Shares are compared with shadow prices that are measured by moving each limit, and printed savings with a second run at the wider limit. Dropping a target must save no more than its share.
 - Reading the files and printing the report. Surveys are generated, up to the largest counts and prices, and their printed sizes, costs and margins are recomputed from the input. Printed best possible margins are tried as limits. test/large.py audits a report and a refusal for 146 regions.
 - Exit codes 2 and 3. test/run.sh gives the built program output that's closed, full or cut short.
 - That a run finishes, and doesn't crash.
 
-Indexes and overflow are checked as the program runs, and so is that the lower bound isn't above the plan's cost. If one of those checks failed, it would stop with exit code 101.
+Indexes and overflow are checked as the program runs, and so is that the lower bound isn't above the plan's cost, and that a step up in the search still meets the targets. If one of those checks failed, it would stop with exit code 101.
