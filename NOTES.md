@@ -1,20 +1,17 @@
 # Notes
 
 ## Open questions about the spec
-- **Is a population counted in people or in households?** In households here, since they are what's sampled. A national rate weights each region by its households.
-- **How many households exist in a village?** The input has totals and no list of villages, so a plan asks for at most the region's average, rounded down. Where villages differ much in size, give the smallest as `max_per_village`.
-- **Do "interviews per village" include those who don't respond?** Yes. The plan counts the households to approach, and each is paid for. Only those expected to respond add precision.
-- **What is an error limit?** Half the width of a normal confidence interval, in percentage points, for each target by itself. That's optimistic for a region with very few villages or responses, or a rate near 0% or 100%, and it leaves out any bias from nonresponse.
-- **Should a region have a least number of responses?** It has none here, beyond two villages of one household. So ±10 points on a rate of 98% can get just 12 households, who will most often all say yes.
-- **How near the cheapest is "inexpensive"?** No figure is promised, and the report says how far off a plan can be. Where several regions have only a handful of villages, a plan can on rare occasions be a tenth above the cheapest. An exact search would be much slower.
+- **May a budget be above a trillion?** Not here, since it's written like a price and prices stop there. A plan can cost more, so a refusal can name an amount that can't be entered.
 
 ## Rules that must always hold
 1. We're never sent to more villages, or more households, than exist or than we allowed.
 2. Every region gets at least two villages, and a whole number of households in each.
-3. The plan that we're given meets every target, and its margins are worked out from its own whole numbers.
-4. If even the largest allowed sample misses a target, we get no plan and are told each such target. We're never refused a target that some plan could meet.
-5. The budget is exactly what the plan's villages and households cost.
-6. We don't pay for a village or an interview that the targets don't need.
+3. The plan that we're given meets every target at the limit that the report shows, and its margins are worked out from its own whole numbers. That limit is the one we wrote if the target is firm, or if there's no budget.
+4. If even the largest allowed sample misses a target as we wrote it, we get no plan and are told each such target, whatever the budget. We're never refused a target that some plan could meet, unless the budget is too small.
+5. The cost that we're shown is exactly what the plan's villages and households cost.
+6. We don't pay for a village or an interview that the limits in the report don't need.
+7. The plan never costs more than our budget, and Spent and Left add up to it exactly.
+8. If the plan without a budget is one that we can afford, we're never refused, and no limit is widened.
 
 ## Other rules that a user would notice
 - Names of columns, regions and indicators are matched without regard to case or surrounding spaces. No region may be named `*` or `national`.
@@ -26,3 +23,16 @@
 - A best possible margin of 100 points or more can't be entered as a limit. The refusal then says to drop that target, unless raising a cap brings the margin down.
 - "Would save" is never negative. If planning again at the wider limit happens to give a dearer plan, it shows 0.
 - Costs show decimals only if some price has them. Expected responses are shown rounded down, though margins use the exact figure.
+- A budget such as 500.00 counts as having no decimals, as a price does.
+- A region's own row of targets replaces the `*` row whole, so a blank `firm` there means no, even if the `*` row says yes.
+- A bad value of `firm` is refused even without a budget.
+
+### Decided by the owner
+- A population is counted in households, and a national rate weights each region by its households.
+- A plan asks for at most the households of the region's average village, rounded down. Where villages differ much in size, give the smallest as `max_per_village`.
+- The plan counts the households to approach, and each is paid for. Only those expected to respond add precision.
+- A margin is half the width of a normal confidence interval, with the term for uneven response, for each target by itself. That's optimistic for a region with very few villages or responses, or a rate near 0% or 100%, and it leaves out any bias from nonresponse.
+- There's no least number of responses, beyond two villages of one household. So ±10 points on a rate of 98% can get just 12 households.
+- The search needn't find the cheapest plan, so long as its "at most" figure is true. Where several regions have only a handful of villages, a plan can on rare occasions be a tenth above the cheapest.
+- A few hundred regions are enough.
+- Help that can't be written exits with 101, and a closed pipe with 141.
