@@ -111,29 +111,33 @@ fn RateRows.indicator(self, regions: [Region]) -> Indicator {
   Indicator { name: @name, by_region }
 }
 
+type TargetRow { limit: Limit, is_firm: Bool }
+
 pub fn read_targets(text: Str, regions: [Region], indicators: [Indicator]) -> List<Target> {
   region_positions = positions_of(regions.map(region => region.name))
   indicator_positions = positions_of(indicators.map(indicator => indicator.name))
-  var given = List.filled(indicators.size, Map<Scope, Limit>())
-  for row in sheet.rows(text, ["indicator", "region", "margin"]) {
+  var given = List.filled(indicators.size, Map<Scope, TargetRow>())
+  for row in sheet.rows(text, ["indicator", "region", "margin"], optional: ["firm"]) {
     name = row.name("indicator")
     indicator = indicator_positions.get(unicode.name_key(name))
       else fail row.mistake("{name} isn't in the rates file")
     scope = read_scope(row, region_positions)
     if given[indicator].has(scope) { fail repeated(row) }
-    given[indicator][scope] =
+    limit =
       Limit.of(row.percent("margin")) else fail row.bad_cell("margin", "above 0% and below 100%")
+    given[indicator][scope] = TargetRow { limit, is_firm: row.is_yes("firm") }
   }
 
   var targets = List<Target>()
-  for indicator, limits in given {
-    if limits.get(:only(:national)) is some(limit) {
-      targets.push(Target { indicator, area: :national, limit })
+  for indicator, rows in given {
+    if rows.get(:only(:national)) is some(TargetRow { limit, is_firm }) {
+      targets.push(Target { indicator, area: :national, limit, is_firm })
     }
 
     for at in 0..regions.size {
-      if (limits.get(:only(:region(at))) else limits.get(:each_region)) is some(limit) {
-        targets.push(Target { indicator, area: :region(at), limit })
+      row = rows.get(:only(:region(at))) else rows.get(:each_region)
+      if row is some(TargetRow { limit, is_firm }) {
+        targets.push(Target { indicator, area: :region(at), limit, is_firm })
       }
     }
   }

@@ -81,3 +81,25 @@ test "unknown, repeated and zero targets are refused" {
   expect mistake_in(() => targets("nets,Teso,5%\nnets,Teso,6%")) == "nets is listed twice for Teso"
   expect mistake_in(() => targets("nets,*,0%")).starts_with(`margin is "0%"`)
 }
+
+fn firmness(rows: Str) -> List<Bool> {
+  read_targets("indicator,region,margin,firm\n{rows}", regions(), rates())
+    .map(target => target.is_firm)
+}
+
+test "firm is yes, no or blank, in any letter case" {
+  expect firmness("nets,national,5%,{each("yes", "YES", " Yes ")}") == [true]
+  expect firmness("nets,national,5%,{each("no", "NO", "nO", "", " ")}") == [false]
+}
+
+test "any other value of firm is refused" {
+  value = each("maybe", "y", "true", "1", "yes!")
+  expect mistake_in(() => firmness("nets,*,5%,{value}"))
+    == "firm is \"{value}\", but must be yes, no or blank"
+}
+
+test "* passes firm to the regions that have no row of their own" {
+  expect firmness("nets,*,5%,yes\nnets,national,5%,") == [false, true, true]
+  expect firmness("nets,*,5%,yes\nnets,Lango,5%,{each("no", "")}") == [true, false]
+  expect firmness("nets,Lango,5%,yes\nnets,*,5%,no") == [false, true]
+}

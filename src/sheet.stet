@@ -120,3 +120,13 @@ pub fn Row.fraction(self, column: Str) -> Fraction {
   number = @cell(column).to_float() else fail @bad_cell(column, wanted)
   Fraction.of(number) else fail @bad_cell(column, wanted)
 }
+
+// A blank cell, or a column that's left out, means no.
+pub fn Row.is_yes(self, column: Str) -> Bool {
+  if not @has(column) { return false }
+  match @cell(column).lower_ascii() {
+    "yes" => true
+    "no" => false
+    else => fail @bad_cell(column, "yes, no or blank")
+  }
+}

@@ -88,7 +88,9 @@ pub data Indicator { name: Text, by_region: List<Expectation> }
 
 // A region or an indicator is identified by its position in the Survey.
 pub type Area = national | region(Size)
-pub data Target { indicator: Size, area: Area, limit: Limit }
+
+// A budget never moves the limit of a firm target.
+pub data Target { indicator: Size, area: Area, limit: Limit, is_firm: Bool = false }
 
 // How many standard errors make a margin, such as 1.96 for 95% confidence.
 pub type ZScore = F64 where 0.0 <= it <= 10.0
