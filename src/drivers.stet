@@ -1,6 +1,6 @@
 // Which targets the budget goes to, and what loosening each would save.
 import ./allocation { Allocation }
-import ./survey { Cents, Limit, Percent, Survey, Target, smallest_sample }
+import ./survey { Cents, Limit, Percent, Survey, Target, smallest_sample, widest_limit }
 
 // Each one that's listed takes a whole new plan to work out its saving.
 const max_listed = 10
@@ -52,7 +52,9 @@ fn costs_by_target(survey: Survey, found: Allocation) -> List<F64> {
 }
 
 // A tenth wider, rounded up, and still a limit that the user could enter.
-fn widen(limit: Limit) -> Limit { min(Percent.units((limit.units * 11).ceil_div(10)), 99.99) }
+fn widen(limit: Limit) -> Limit {
+  min(Percent.units((limit.units * 11).ceil_div(10)), widest_limit)
+}
 
 fn saving_with(survey: Survey, target: Size, wider_limit: Limit, cost: Cents) -> Cents {
   var targets = copy survey.targets

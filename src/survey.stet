@@ -7,6 +7,8 @@ pub type Percent = Decimal(2)
 pub type Nonresponse = Percent where 0 <= it < 100
 pub type Limit = Percent where 0 < it < 100
 
+pub const widest_limit: Limit = 99.99
+
 pub type Amount = Decimal(2)
 pub type Price = Amount where 0 <= it <= 1_000_000_000_000
 
