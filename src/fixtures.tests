@@ -163,6 +163,13 @@ pub fn with_lopsided_prices(survey: Survey, seed: Int) -> Survey {
   Survey { ..survey, regions }
 }
 
+// The same survey, with none, some or all of its targets firm.
+pub fn with_firm_targets(survey: Survey, seed: Int) -> Survey {
+  var rng = random.new(seed)
+  targets = survey.targets.map(target => Target { ..target, is_firm: rng.below(4) < seed % 5 })
+  Survey { ..survey, targets }
+}
+
 // Each number of digits is as likely as another, and the two ends are common.
 fn any_magnitude(edit rng: random.Rng, low: Int, high: Int) -> Int {
   match rng.below(8) {
