@@ -1,16 +1,33 @@
 // Puts a plan, or a refusal, into words and tables.
 import unicode
 import ./allocation { Allocation, Unreachable }
+import ./budget { Fit, TooSmall }
 import ./drivers { Drivers }
 import ./precision
 import ./survey { Area, Cents, Limit, Percent, Sample, Survey }
 
 pub fn plan(survey: Survey, found: Allocation, confidence: Percent) -> Text {
+  plan_sections(survey, found, confidence, [LimitColumn("Limit", survey)])
+}
+
+pub fn fitted_plan(asked: Survey, available: Cents, fitted: Fit, confidence: Percent) -> Text {
+  columns = [LimitColumn("Limit", fitted.scaled), LimitColumn("Asked", asked)]
+  "Budget\n{budget_table(available, fitted)}\n"
+    + plan_sections(fitted.scaled, fitted.found, confidence, columns)
+}
+
+fn plan_sections(
+  survey: Survey,
+  found: Allocation,
+  confidence: Percent,
+  columns: [LimitColumn],
+) -> Text {
+  margins = margin_table(survey, found.plan, columns)
   level = confidence.text().without_trailing_zeros()
   sections = [
     "Sample sizes\n{sample_table(survey, found.plan)}",
     "Costs\n{cost_table(survey, found.plan)}{cost_bound(survey, found)}",
-    "Margins of error, in points, at {level}% confidence\n{margin_table(survey, found.plan)}",
+    "Margins of error, in points, at {level}% confidence\n{margins}",
     "Targets that drive the budget\n{driver_table(survey, drivers.find(survey, found))}",
   ]
   sections.join("\n")
@@ -39,6 +56,25 @@ pub fn refusal(survey: Survey, unreachable: Unreachable) -> Text {
   }
 
   text
+}
+
+pub fn shortfall(survey: Survey, too_small: TooSmall) -> Text {
+  "Refused: the budget is too small. A plan with the firm targets and two villages in each region "
+    + "needs {money(survey, too_small.needed)}."
+}
+
+fn budget_table(available: Cents, fitted: Fit) -> Text {
+  has_decimals = available % 100 != 0 or prices_have_decimals(fitted.scaled)
+  rows: List<List<Text>> = [
+    ["Available", "Spent", "Left", "Scale"],
+    [
+      amount(available, has_decimals),
+      amount(fitted.spent(), has_decimals),
+      amount(available - fitted.spent(), has_decimals),
+      "{fitted.scale.with_commas()}%",
+    ],
+  ]
+  lay_out(rows, name_columns: 0)
 }
 
 fn sample_table(survey: Survey, samples: [Sample]) -> Text {
@@ -115,22 +151,32 @@ fn max_excess(cost: Cents, lower_bound: Cents) -> i128 {
   ((cost - lower_bound) * 10_000 + lower_bound - 1) / lower_bound
 }
 
-// Every indicator is listed for every area, whether or not it has a target there.
-fn margin_table(survey: Survey, samples: [Sample]) -> Text {
+type LimitColumn { heading: Text, limits: Map<(Size, Area), Limit> }
+
+fn LimitColumn.new(heading: Str, survey: Survey) -> LimitColumn {
   limits = Map.of(survey.targets, target => ((target.indicator, target.area), target.limit))
+  LimitColumn { heading, limits }
+}
+
+fn LimitColumn.cell(self, indicator: Size, area: Area) -> Text {
+  if @limits.get((indicator, area)) is some(limit) { points(limit) } else { "none" }
+}
+
+// Every indicator is listed for every area, whether or not it has a target there.
+fn margin_table(survey: Survey, samples: [Sample], columns: [LimitColumn]) -> Text {
   var areas: List<Area> = [:national]
   for at in 0..survey.regions.size { areas.push(:region(at)) }
 
-  var rows: List<List<Text>> = [["Indicator", "Area", "Margin", "Limit"]]
+  headings: List<Text> = ["Indicator", "Area", "Margin"]
+  var rows: List<List<Text>> = [headings + columns.map(column => column.heading)]
   for at, indicator in survey.indicators {
     for area in areas {
-      limit = if limits.get((at, area)) is some(given) { points(given) } else { "none" }
-      rows.push([
+      cells: List<Text> = [
         indicator.name,
         area_name(survey, area),
         points(precision.margin(survey, at, area, samples)),
-        limit,
-      ])
+      ]
+      rows.push(cells + columns.map(column => column.cell(at, area)))
     }
   }
 
@@ -177,11 +223,16 @@ fn area_name(survey: Survey, area: Area) -> Text {
 fn points(margin: Percent) -> Text { "±{margin}" }
 
 // Decimals are shown only if some price has them, since shillings have none.
-fn money(survey: Survey, cost: Cents) -> Text {
-  has_decimals = survey.regions.any(
+fn money(survey: Survey, cost: Cents) -> Text { amount(cost, prices_have_decimals(survey)) }
+
+fn prices_have_decimals(survey: Survey) -> Bool {
+  survey.regions.any(
     region => region.village_cost.units % 100 != 0 or region.household_cost.units % 100 != 0
   )
-  if has_decimals { with_decimals(cost) } else { whole_part(cost) }
+}
+
+fn amount(cents: Cents, has_decimals: Bool) -> Text {
+  if has_decimals { with_decimals(cents) } else { whole_part(cents) }
 }
 
 fn whole_part(hundredths: i128) -> Text { (hundredths / 100).text().with_commas() }

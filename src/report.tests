@@ -2,7 +2,7 @@
 import ./fixtures { Scale, country, random_survey, region, survey_of, tiny, with_lopsided_prices }
 import ./model
 import ./printed { hundredths }
-import ./survey { Region }
+import ./survey { Price, Region }
 
 // The figure is true of the cheapest plan, and it's the least that the lower bound supports.
 fn check_excess(survey: Survey, found: Allocation, cheapest: Cents) {
@@ -44,6 +44,27 @@ test "costs show decimals if any one price has them" {
   other = each(Region { ..whole, village_cost: 300.05 }, Region { ..whole, household_cost: 20.05 })
   expect money(survey_of([whole, other], 0.5, 0.1), 123_405) == "1,234.05"
   expect money(survey_of([whole, whole], 0.5, 0.1), 123_400) == "1,234"
+}
+
+// The row under Budget, for two villages at 300 with one household in each.
+fn budget_row(available: Cents, household_cost: Price, scale: Int) -> Text {
+  scaled = survey_of([Region { ..region(10, 100), household_cost }], 0.5, 0.1)
+  fitted = Fit { scale, scaled, found: allocation.allocate(scaled) }
+  printed.rows_under(fitted_plan(scaled, available, fitted, 95), "Budget")[0].join(" ")
+}
+
+test "the budget's amounts show decimals if it or any price has them" {
+  expect budget_row(200_000, 20, 1250) == "2,000 640 1,360 1,250%"
+  expect budget_row(200_005, 20, 100) == "2,000.05 640.00 1,360.05 100%"
+  expect budget_row(64_100, 20.5, 1) == "641.00 641.00 0.00 1%"
+}
+
+test "what a refused budget needs is written as a cost is" {
+  whole = region(10, 100)
+  too_small = TooSmall { needed: 123_400 }
+  expect shortfall(survey_of([whole], 0.5, 0.1), too_small).ends_with(" needs 1,234.")
+  expect shortfall(survey_of([Region { ..whole, household_cost: 20.5 }], 0.5, 0.1), too_small)
+    .ends_with(" needs 1,234.00.")
 }
 
 test max_excess {
