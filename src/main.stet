@@ -1,25 +1,46 @@
-// allocate REGIONS RATES TARGETS [--confidence PERCENT]
+// allocate REGIONS RATES TARGETS [--confidence PERCENT] [--budget AMOUNT]
 import cli
 import io
 import system
 import ./allocation
+import ./budget
 import ./input
 import ./precision { Confidence }
 import ./report
 import ./sheet { Mistake }
-import ./survey { Survey }
+import ./survey { Price, Survey }
 
 // Finds an inexpensive number of villages and households to survey in each region, while meeting
 // limits on the margins of error. Each file is a CSV with the columns that are listed here.
 data Options {
   regions: cli.File,  // region,villages,households,village_cost,household_cost,nonresponse
   rates: cli.File,  // indicator,region,rate,icc
-  targets: cli.File,  // indicator,region,margin
+  targets: cli.File,  // indicator,region,margin, and optionally firm (yes or no)
   confidence: Confidence = 95,  // the confidence level of the margins
+  budget: Budget?,  // widen or tighten the limits that aren't firm, to fit this amount
 }
 
 Options is cli.Cli {
-  regions as "REGIONS", rates as "RATES", targets as "TARGETS", confidence as "--confidence PERCENT"
+  regions as "REGIONS",
+  rates as "RATES",
+  targets as "TARGETS",
+  confidence as "--confidence PERCENT",
+  budget as "--budget AMOUNT"
+}
+
+type Budget { amount: Price }
+
+Budget is Shown {
+  fn text(self) -> Text { @amount.text() }
+}
+
+Budget is FromText {
+  misfit = "must be an amount above 0 and up to a trillion, with at most two decimals"
+
+  fn read(text: Str) -> Budget? {
+    amount = try sheet.read_price(text)
+    if amount > 0 { Budget { amount } } else { none }
+  }
 }
 
 const refused: u8 = 1
@@ -44,18 +65,39 @@ fn load_survey(options: Options) -> Survey {
   Survey { regions, indicators, targets, z_score: precision.z_score(options.confidence) }
 }
 
+fn plan_and_describe(survey: Survey, options: Options) -> Text {
+  given =
+    options.budget else return report.plan(survey, allocation.allocate(survey), options.confidence)
+  available = i128(given.amount.units)
+  report.fitted_plan(survey, available, budget.fit(survey, available), options.confidence)
+}
+
 fn main() -> u8 {
   // `--help` ends the program in `cli.read`, so these claims don't cover it.
   // Success means that all of the report was written, for the planner's plan, and nothing else was.
   claim if result == 0 {
     any load_survey(asked) returned survey {
-      any allocation.allocate(planned) returned found {
-        any report.plan(described, shown, level) returned text {
-          identical(planned, survey)
-            and identical(described, survey)
-            and identical(shown, found)
-            and level == asked.confidence
-            and io.printed() == text.bytes
+      if asked.budget is some(given) {
+        any budget.fit(planned, available) returned fitted {
+          any report.fitted_plan(described, stated, shown, level) returned text {
+            identical(planned, survey)
+              and identical(described, survey)
+              and identical(shown, fitted)
+              and available == given.amount.units
+              and stated == available
+              and level == asked.confidence
+              and io.printed() == text.bytes
+          }
+        }
+      } else {
+        any allocation.allocate(planned) returned found {
+          any report.plan(described, shown, level) returned text {
+            identical(planned, survey)
+              and identical(described, survey)
+              and identical(shown, found)
+              and level == asked.confidence
+              and io.printed() == text.bytes
+          }
         }
       }
     }
@@ -63,6 +105,7 @@ fn main() -> u8 {
 
   // A refusal never comes with a plan, or looks like success.
   claim if report.refusal called { result == refused and io.printed() == "".bytes }
+  claim if report.shortfall called { result == refused and io.printed() == "".bytes }
 
   // Every survey that's read is planned, and if the planner refuses it, the user is told why.
   claim after load_survey(_) returned _ { allocation.allocate called }
@@ -72,17 +115,27 @@ fn main() -> u8 {
     }
   }
 
+  claim after budget.fit(planned, _) failed budget.TooSmall(too_small) {
+    any report.shortfall(described, named) returned text {
+      identical(described, planned) and named == too_small and io.print_error(text) called
+    }
+  }
+
   options = cli.read<Options>("allocate") catch e { return cli.report(e) }
   survey = load_survey(options) catch e {
     return io.report(bad_input, "allocate: {system.unquoted_line(e.message)}")
   }
 
-  found = allocation.allocate(survey) catch unreachable {
-    io.print_error(report.refusal(survey, unreachable))
+  text = plan_and_describe(survey, options) catch e {
+    io.print_error(match e {
+      allocation.Unreachable(unreachable) => report.refusal(survey, unreachable)
+      budget.TooSmall(too_small) => report.shortfall(survey, too_small)
+    })
+
     return refused
   }
 
-  io.with_stdout(add => add(report.plan(survey, found, options.confidence))) catch e {
+  io.with_stdout(add => add(text)) catch e {
     return io.report(lost_output, "allocate: the output is incomplete: {e}")
   }
 

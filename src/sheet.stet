@@ -100,12 +100,15 @@ fn has_extra_decimals(number: Str) -> Bool {
   decimals.size > 2 and decimals.bytes.all(byte => byte.is_digit())
 }
 
+pub fn read_price(text: Str) -> Price? {
+  number = without_thousands(text)
+  if has_extra_decimals(number) { return none }
+  Price.of(try Amount.read(number))
+}
+
 pub fn Row.price(self, column: Str) -> Price {
-  wanted = "an amount from 0 to a trillion, with at most two decimals"
-  number = without_thousands(@cell(column))
-  if has_extra_decimals(number) { fail @bad_cell(column, wanted) }
-  amount = Amount.read(number) else fail @bad_cell(column, wanted)
-  Price.of(amount) else fail @bad_cell(column, wanted)
+  read_price(@cell(column))
+    else fail @bad_cell(column, "an amount from 0 to a trillion, with at most two decimals")
 }
 
 // The sign is required, since 0.5 could mean a half or half a percent.
