@@ -1,5 +1,6 @@
 // Finds the precision that a fixed amount of money buys.
 import ./allocation { Allocation }
+import ./precision
 import ./scaling { Scale }
 import ./survey { Cents, Survey }
 
@@ -11,7 +12,73 @@ pub fn Fit.spent(self) -> Cents { @scaled.cost(@found.plan) }
 // `needed` is the least budget that wouldn't be refused.
 pub data TooSmall { needed: Cents }
 
+// The limits are the survey's at that scale, and the plan is the one they'd get without a budget.
+spec fn Fit.is_plan_for(self, survey: Survey) -> Bool {
+  scaling.is_scaled(@scaled, survey, @scale)
+    and allocation.allocate(@scaled) returns plain
+    and identical(plain, @found)
+    and @scaled.allows(@found.plan)
+    and precision.meets_all(@scaled, @found.plan)
+}
+
+spec fn Fit.widens_nothing(self, survey: Survey) -> Bool {
+  @scaled.targets.size == survey.targets.size
+    and every at, target in survey.targets { @scaled.targets[at].limit <= target.limit }
+}
+
+spec fn is_too_tight(survey: Survey, available: Cents, scale: Int) -> Bool {
+  if 1 <= scale <= scaling.widest
+      and plan_at(survey, scale) returns tried
+      and tried.spent() returns cost {
+    cost > available
+  }
+}
+
 pub fn fit(survey: Survey, available: Cents) -> Fit {
+  // The plan is allowed, and never costs more than the budget.
+  claim if succeeds {
+    survey.allows(result.found.plan)
+      and survey.cost(result.found.plan) == result.spent()
+      and result.spent() <= available
+  }
+
+  // A firm target is met as it was written, and every other at its scaled limit.
+  claim if succeeds { precision.meets_all(result.scaled, result.found.plan) }
+  claim if succeeds {
+    every target in survey.targets {
+      if target.is_firm and precision.meets(survey, target, result.found.plan) returns is_met {
+        is_met
+      }
+    }
+  } by {
+    scaling.plan_carries_over(result.scaled, survey, result.scale, result.found.plan)
+  }
+
+  // If the plan without a budget is affordable, it isn't refused and no limit is widened.
+  claim if allocation.allocate(survey) returns plain and survey.cost(plain.plan) <= available {
+    succeeds and result.scale <= 100 and result.widens_nothing(survey)
+  }
+
+  // The plan is its scale's, and the next tighter scale doesn't fit.
+  claim if succeeds { result.is_plan_for(survey) }
+  claim if succeeds {
+    if survey.targets.all(target => target.is_firm) {
+      result.scale == 100
+    } else {
+      is_too_tight(survey, available, result.scale - 1)
+    }
+  }
+
+  // A target that can't be met as it was written is refused, whatever the budget.
+  claim (fails allocation.Unreachable) == not precision.meets_all(survey, survey.largest_plan())
+
+  // A budget is refused exactly when it's below the amount that the refusal names.
+  claim if allocation.allocate(survey) returns plain
+      and plan_at(survey, scaling.widest) returns widest {
+    spec least = min(survey.cost(plain.plan), widest.spent())
+    if available < least { fails TooSmall(refusal) and refusal.needed == least } else { succeeds }
+  }
+
   // This comes first, since it refuses any target that can't be met as it was written.
   asked = Fit { scale: scaling.as_asked, scaled: survey, found: allocation.allocate(survey) }
   if asked.spent() <= available {
@@ -21,14 +88,27 @@ pub fn fit(survey: Survey, available: Cents) -> Fit {
 
   widest = plan_at(survey, scaling.widest)
   if widest.spent() > available { fail TooSmall { needed: min(asked.spent(), widest.spent()) } }
+  proof asked_plan_is_at_100(survey, asked)
   tighten(survey, available, widest, scaling.as_asked)
 }
 
 // Bisects between a plan that fits and a `floor`, which is 0 or a scale that doesn't fit. A wider
 // scale can cost more, but the two ends still close in on a scale that fits above one that doesn't.
-fn tighten(survey: Survey, available: Cents, take start: Fit, floor: Int) -> Fit {
+fn tighten(survey: Survey, available: Cents, start: Fit, floor: Int) -> Fit {
+  proved require start.is_plan_for(survey), start.spent() <= available
+  proved require 0 <= floor < start.scale, is_too_tight(survey, available, floor)
+  proved require scaling.is_reachable(survey)
+  claim result.is_plan_for(survey) and result.spent() <= available
+  claim result.scale <= start.scale and is_too_tight(survey, available, result.scale - 1)
+  claim if start.scale <= 100 and start.widens_nothing(survey) { result.widens_nothing(survey) }
+
   var best = start, too_tight = floor
   while too_tight + 1 < best.scale {
+    invariant best.is_plan_for(survey) and best.spent() <= available
+    invariant 0 <= too_tight < best.scale <= start.scale
+    invariant is_too_tight(survey, available, too_tight)
+    invariant if start.scale <= 100 and start.widens_nothing(survey) { best.widens_nothing(survey) }
+
     tried = plan_at(survey, next_scale(too_tight, best.scale))
     if tried.spent() <= available { best = tried } else { too_tight = tried.scale }
   }
@@ -43,10 +123,20 @@ fn next_scale(too_tight: Int, fitting: Scale) -> Scale {
 }
 
 fn plan_at(survey: Survey, scale: Scale) -> Fit {
+  claim result.scale == scale and result.is_plan_for(survey)
+
   scaled = scaling.apply(survey, scale)
   found = allocation.allocate(scaled) catch _ {
     panic("no limit is scaled below its best possible margin")
   }
 
   Fit { scale, scaled, found }
+}
+
+// The plan at 100% is the plan without a budget, so `fit` needn't make it twice.
+proof fn asked_plan_is_at_100(survey: Survey, asked: Fit) {
+  require scaling.is_reachable(survey), asked.is_plan_for(survey), identical(asked.scaled, survey)
+  claim if plan_at(survey, scaling.as_asked) returns again {
+    identical(again.scaled, asked.scaled) and identical(again.found, asked.found)
+  }
 }
