@@ -34,7 +34,12 @@ spec fn is_too_tight(survey: Survey, available: Cents, scale: Int) -> Bool {
   }
 }
 
-pub fn fit(survey: Survey, available: Cents) -> Fit {
+// `plain` is the plan without a budget, so no target is out of reach as it was written.
+pub fn fit(survey: Survey, plain: Allocation, available: Cents) -> Fit {
+  proved require allocation.allocate(survey) returns found and identical(found, plain)
+  proved require survey.allows(plain.plan), precision.meets_all(survey, plain.plan)
+  proved require scaling.is_reachable(survey)
+
   // The plan is allowed, and never costs more than the budget.
   claim if succeeds {
     survey.allows(result.found.plan)
@@ -55,7 +60,7 @@ pub fn fit(survey: Survey, available: Cents) -> Fit {
   }
 
   // If the plan without a budget is affordable, it isn't refused and no limit is widened.
-  claim if allocation.allocate(survey) returns plain and survey.cost(plain.plan) <= available {
+  claim if survey.cost(plain.plan) <= available {
     succeeds and result.scale <= 100 and result.widens_nothing(survey)
   }
 
@@ -69,18 +74,16 @@ pub fn fit(survey: Survey, available: Cents) -> Fit {
     }
   }
 
-  // A target that can't be met as it was written is refused, whatever the budget.
-  claim (fails allocation.Unreachable) == not precision.meets_all(survey, survey.largest_plan())
-
   // A budget is refused exactly when it's below the amount that the refusal names.
-  claim if allocation.allocate(survey) returns plain
-      and plan_at(survey, scaling.widest) returns widest {
+  claim if plan_at(survey, scaling.widest) returns widest {
     spec least = min(survey.cost(plain.plan), widest.spent())
     if available < least { fails TooSmall(refusal) and refusal.needed == least } else { succeeds }
   }
 
-  // This comes first, since it refuses any target that can't be met as it was written.
-  asked = Fit { scale: scaling.as_asked, scaled: survey, found: allocation.allocate(survey) }
+  // No refusal of a scaled limit is hidden. It would be a bug, so it panics.
+  claim if succeeds or fails { allocation.allocate never failed allocation.Unreachable }
+
+  asked = Fit { scale: scaling.as_asked, scaled: survey, found: plain }
   if asked.spent() <= available {
     if survey.targets.all(target => target.is_firm) { return asked }
     return tighten(survey, available, asked, 0)
@@ -101,6 +104,7 @@ fn tighten(survey: Survey, available: Cents, start: Fit, floor: Int) -> Fit {
   claim result.is_plan_for(survey) and result.spent() <= available
   claim result.scale <= start.scale and is_too_tight(survey, available, result.scale - 1)
   claim if start.scale <= 100 and start.widens_nothing(survey) { result.widens_nothing(survey) }
+  claim if succeeds { allocation.allocate never failed allocation.Unreachable }
 
   var best = start, too_tight = floor
   while too_tight + 1 < best.scale {

@@ -22,6 +22,10 @@ fn edited_by_hand(survey: Survey, percent: Int) -> Survey {
   Survey { ..survey, targets }
 }
 
+fn fit_to(survey: Survey, available: Cents) -> Fit {
+  fit(survey, allocation.allocate(survey), available)
+}
+
 fn cost_of(survey: Survey) -> Cents { survey.cost(allocation.allocate(survey).plan) }
 
 fn least_budget(survey: Survey) -> Cents {
@@ -32,7 +36,7 @@ fn least_budget(survey: Survey) -> Cents {
 
 // Checks each rule for a budget that isn't refused, and returns its scale.
 fn checked_scale(survey: Survey, available: Cents) -> Int {
-  fitted = fit(survey, available)
+  fitted = fit_to(survey, available)
   expect fitted.scaled == edited_by_hand(survey, fitted.scale)
   expect fitted.found == allocation.allocate(fitted.scaled)
   expect 0 < fitted.found.lower_bound <= survey.cost(fitted.found.plan) <= available
@@ -53,16 +57,9 @@ fn checked_scale(survey: Survey, available: Cents) -> Int {
 
 // Tries the budgets at each edge of the rules, and some between.
 fn check_budgets(survey: Survey, seed: Int) {
-  asked = cost_of(survey) catch unreachable {
-    for available in [i128(1), 1 << 100] {
-      expect fit(survey, available) fails allocation.Unreachable(refusal) and refusal == unreachable
-    }
-
-    return
-  }
-
+  asked = cost_of(survey) catch _ { return }
   least = least_budget(survey)
-  expect fit(survey, least - 1) fails TooSmall { needed } and needed == least
+  expect fit_to(survey, least - 1) fails TooSmall { needed } and needed == least
 
   var rng = random.new(seed)
   between = least + (asked - least) * rng.below(100) / 100
@@ -85,7 +82,7 @@ test "the rules hold for huge samples and lopsided prices" {
 
 test "the tightest limit can be widened until two households are enough" {
   target = Target { indicator: 0, area: :national, limit: 0.01 }
-  fitted = fit(survey_of([region(100, 9000)], 0.5, 0.0, [target]), 64_000)
+  fitted = fit_to(survey_of([region(100, 9000)], 0.5, 0.0, [target]), 64_000)
   expect fitted.spent() == 64_000 and fitted.scaled.targets[0].limit == 69.29
   expect fitted.scale == 692_801
 }

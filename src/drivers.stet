@@ -14,6 +14,9 @@ pub data Driver { target: Target, share: F64, wider_limit: Limit, saving: Cents 
 pub data Drivers { largest: List<Driver>, others_share: F64, minimum_share: F64 }
 
 pub fn find(survey: Survey, found: Allocation) -> Drivers {
+  // No refusal of a wider limit is hidden. It would be a bug, so it panics.
+  claim if succeeds { allocation.allocate never failed allocation.Unreachable }
+
   cost = survey.cost(found.plan)
   shares = costs_by_target(survey, found).map(part => part / F64(cost))
   var largest = List<Driver>(), others_share = 0.0

@@ -65,20 +65,13 @@ fn load_survey(options: Options) -> Survey {
   Survey { regions, indicators, targets, z_score: precision.z_score(options.confidence) }
 }
 
-fn plan_and_describe(survey: Survey, options: Options) -> Text {
-  given =
-    options.budget else return report.plan(survey, allocation.allocate(survey), options.confidence)
-  available = i128(given.amount.units)
-  report.fitted_plan(survey, available, budget.fit(survey, available), options.confidence)
-}
-
 fn main() -> u8 {
   // `--help` ends the program in `cli.read`, so these claims don't cover it.
   // Success means that all of the report was written, for the planner's plan, and nothing else was.
   claim if result == 0 {
     any load_survey(asked) returned survey {
       if asked.budget is some(given) {
-        any budget.fit(planned, available) returned fitted {
+        any budget.fit(planned, _, available) returned fitted {
           any report.fitted_plan(described, stated, shown, level) returned text {
             identical(planned, survey)
               and identical(described, survey)
@@ -115,7 +108,7 @@ fn main() -> u8 {
     }
   }
 
-  claim after budget.fit(planned, _) failed budget.TooSmall(too_small) {
+  claim after budget.fit(planned, _, _) failed budget.TooSmall(too_small) {
     any report.shortfall(described, named) returned text {
       identical(described, planned) and named == too_small and io.print_error(text) called
     }
@@ -126,13 +119,21 @@ fn main() -> u8 {
     return io.report(bad_input, "allocate: {system.unquoted_line(e.message)}")
   }
 
-  text = plan_and_describe(survey, options) catch e {
-    io.print_error(match e {
-      allocation.Unreachable(unreachable) => report.refusal(survey, unreachable)
-      budget.TooSmall(too_small) => report.shortfall(survey, too_small)
-    })
-
+  found = allocation.allocate(survey) catch unreachable {
+    io.print_error(report.refusal(survey, unreachable))
     return refused
+  }
+
+  text = if options.budget is some(given) {
+    available = i128(given.amount.units)
+    fitted = budget.fit(survey, found, available) catch too_small {
+      io.print_error(report.shortfall(survey, too_small))
+      return refused
+    }
+
+    report.fitted_plan(survey, available, fitted, options.confidence)
+  } else {
+    report.plan(survey, found, options.confidence)
   }
 
   io.with_stdout(add => add(text)) catch e {
