@@ -1,10 +1,10 @@
 // These tests run the real main on a simulated machine.
 import tasks
 import server/scenarios { CommandResult, run_command, start_command, write_file }
-import ./fixtures { country, extreme_survey, random_survey, sample, tiny }
+import ./fixtures { country, extreme_survey, random_survey, sample, tiny, with_firm_targets }
 import ./model
 import ./printed { hundredths, rows_under }
-import ./survey { Area, Percent, Region, Sample, Target }
+import ./survey { Amount, Area, Percent, Region, Sample, Target }
 
 // Neighbors all answer alike, so with a response from each of k of Teso's villages, the variance is
 // 0.25 * (1/k - 1/100). It gives a margin of 10 points at 48.989 responses, or 54.432 villages.
@@ -423,7 +423,7 @@ fn names_of(indicator: Int, area: Area) -> List<Text> {
   ["i{indicator}", if area is :region(at) { "r{at}" } else { "national" }]
 }
 
-fn run_on(survey: Survey) -> CommandResult {
+fn run_on(survey: Survey, options: Str = "") -> CommandResult {
   var regions = "region,villages,households,village_cost,household_cost,nonresponse,"
     + "max_villages,max_per_village\n"
   for region in survey.regions { regions += region_row(region) }
@@ -435,15 +435,16 @@ fn run_on(survey: Survey) -> CommandResult {
     }
   }
 
-  var targets = "indicator,region,margin\n"
+  var targets = "indicator,region,margin,firm\n"
   for target in survey.targets {
-    targets += "{names_of(target.indicator, target.area).join(",")},{target.limit}%\n"
+    firm = if target.is_firm { "yes" } else { "" }
+    targets += "{names_of(target.indicator, target.area).join(",")},{target.limit}%,{firm}\n"
   }
 
   write_file("regions", regions)
   write_file("rates", rates)
   write_file("targets", targets)
-  run_command(arguments)
+  run_command("{arguments} {options}")
 }
 
 // Checks the sample sizes against what exists, and returns them.
@@ -618,5 +619,82 @@ test "each best possible margin is accepted as a limit, and a hundredth less is 
     }
 
     expect checked >= 20
+  })
+}
+
+fn run_within(survey: Survey, cents: i128) -> CommandResult {
+  run_on(survey, "--budget {Amount.units(Int(cents))}")
+}
+
+// Checks the column Asked, and returns the survey with the limits that the report shows.
+fn audit_limits(survey: Survey, report: Str) -> Survey {
+  var scaled = copy survey
+  for row in rows_under(report, "Margins of error") {
+    if row[3] == "none" and row[4] == "none" { continue }
+    at = target_in(row, survey)
+    expect row[4] == "±{survey.targets[at].limit}"
+    if survey.targets[at].is_firm { expect row[3] == row[4] }
+    scaled = with_limit(scaled, at, hundredths(row[3]))
+  }
+
+  scaled
+}
+
+// The report without its first section, and without the last column of its margins.
+fn without_budget(report: Str) -> Text {
+  var sections = report.split_text("\n\n").map(section => Text(section))
+  margins = sections[3].lines()
+  rows = margins[1..].map(line => Text(line.cut_last(' ').0.trim_end()))
+  sections[3] = "{margins[0]}\n{rows.join("\n")}"
+  sections[1..].join("\n\n")
+}
+
+test "a report with a budget adds up, and is the one that its limits get without one"
+    with scenarios {
+  kind = each(Kind.all)
+  with_tool(() => {
+    var fitted = 0, refusals = 0
+    for seed in 0..25 {
+      survey = with_firm_targets(generated(kind, seed), seed)
+      plain = run_on(survey)
+      if plain.exit_code != 0 { continue }
+
+      // Twice the cost has to be an amount that can be entered.
+      cost = total_cost(survey, plain.stdout)
+      if 2 * cost > 100_000_000_000_000 { continue }
+      for offered in [cost / 2, cost, 2 * cost] {
+        var available = offered, run = run_within(survey, offered)
+        if run.exit_code == 1 {
+          needed = run.stderr.words().last() else panic("a refusal has a message")
+          available = hundredths(needed.trim_suffix("."))
+          expect run.stdout == "" and offered < available <= cost
+          expect run_within(survey, available - 1) == run
+          run = run_within(survey, available)
+          refusals += 1
+        }
+
+        expect run.exit_code == 0 and run.stderr == ""
+        [stated, spent, left, scale] = rows_under(run.stdout, "Budget")[0].map(hundredths)
+          else panic("the budget has four figures")
+        expect stated == available and spent + left == available and left >= 0
+        expect spent == total_cost(survey, run.stdout)
+        expect (scale <= 10_000) == (cost <= available)
+
+        scaled = audit_limits(survey, run.stdout)
+        audit_margins(scaled, audit_samples(survey, run.stdout), run.stdout)
+        expect without_budget(run.stdout) == run_on(scaled).stdout
+        fitted += 1
+      }
+    }
+
+    expect fitted >= 15 and refusals > 0
+  })
+}
+
+test "a budget buys wider limits at a higher confidence" with scenarios {
+  with_tool(() => {
+    output = run_with_targets(plain_targets, "--budget 20,000,000 --confidence 98").stdout
+    expect printed.count(rows_under(output, "Budget")[0][3]) > 125
+    expect output.contains("at 98% confidence")
   })
 }

@@ -50,26 +50,12 @@ write("rates.csv", "indicator,region,rate,icc", [f"{i},{r},{p}%,{c}" for (i, r),
 write("targets.csv", "indicator,region,margin", [f"{i},{r},{m}%" for (i, r), m in limits.items()])
 
 command = [os.environ["PROGRAM"], "regions.csv", "rates.csv", "targets.csv"]
-report = subprocess.check_output(command, encoding="utf-8")
-sizes, costs, margins, drivers = [
-    [line.split() for line in section.splitlines()[2:]]
-    for section in re.sub("[,±]", "", report).split("\n\n")
-]
-
-plan = {row[0]: (int(row[1]), int(row[2])) for row in sizes[:-1]}
-assert list(plan) == list(regions)
-for (name, region), row in zip(regions.items(), costs):
-    n, m = plan[name]
-    assert 2 <= n <= region.villages and 1 <= m <= region.households / region.villages, name
-    travel, interviews = n * region.village_cost, n * m * region.household_cost
-    assert row == [name, str(travel), str(interviews), str(travel + interviews)], row
-assert costs[-2] == ["Total", *(str(sum(int(row[c]) for row in costs[:-2])) for c in (1, 2, 3))]
 
 
-def variance(indicator, area):
+def variance(plan, indicator, area):
     if area == "national":
         total = sum(region.households for region in regions.values())
-        return sum((r.households / total) ** 2 * variance(indicator, a) for a, r in regions.items())
+        return sum((r.households / total) ** 2 * variance(plan, indicator, a) for a, r in regions.items())
     region, (n, m), (percent, icc) = regions[area], plan[area], rates[indicator, area]
     responding = 1 - region.nonresponse / 100
     sampled = (1 + (m - 1) * responding * icc) / (n * m * responding)
@@ -77,24 +63,70 @@ def variance(indicator, area):
     return percent / 100 * (1 - percent / 100) * (sampled - census)
 
 
-def exact_margin(indicator, area):
-    return 100 * NormalDist().inv_cdf(0.975) * math.sqrt(variance(indicator, area))
+def exact_margin(plan, indicator, area):
+    return 100 * NormalDist().inv_cdf(0.975) * math.sqrt(variance(plan, indicator, area))
 
 
-assert len(margins) == len(limits)
-for indicator, area, margin, limit in margins:
-    exact = exact_margin(indicator, area)
-    assert float(margin) - 0.01 < exact <= float(margin), (indicator, area, exact)
-    assert float(margin) <= float(limit) == limits[indicator, area], (indicator, area)
+def run(*options):
+    """Returns the words of each row, in each section of the report."""
+    report = subprocess.check_output([*command, *options], encoding="utf-8")
+    return [
+        [line.split() for line in section.splitlines()[2:]]
+        for section in re.sub("[,±%]", "", report).split("\n\n")
+    ]
 
-excess = float(re.search(r"at most (\S+)% above", report)[1])
-assert 0 <= excess < 1, excess
-assert len(drivers) >= 2
+
+def audit(sections, limits):
+    """Checks a report against these limits, and returns its total cost."""
+    sizes, costs, margins, drivers = sections
+    plan = {row[0]: (int(row[1]), int(row[2])) for row in sizes[:-1]}
+    assert list(plan) == list(regions)
+    for (name, region), row in zip(regions.items(), costs):
+        n, m = plan[name]
+        assert 2 <= n <= region.villages and 1 <= m <= region.households / region.villages, name
+        travel, interviews = n * region.village_cost, n * m * region.household_cost
+        assert row == [name, str(travel), str(interviews), str(travel + interviews)], row
+    assert costs[-2] == ["Total", *(str(sum(int(row[c]) for row in costs[:-2])) for c in (1, 2, 3))]
+
+    assert len(margins) == len(limits)
+    for indicator, area, margin, limit in margins:
+        exact = exact_margin(plan, indicator, area)
+        assert float(margin) - 0.01 < exact <= float(margin), (indicator, area, exact)
+        assert float(margin) <= float(limit) == limits[indicator, area], (indicator, area)
+
+    excess = float(re.search(r"at most (\S+) above", " ".join(costs[-1]))[1])
+    assert 0 <= excess < 1, excess
+    assert len(drivers) >= 2
+    return int(costs[-2][3])
+
+
+cost = audit(run(), limits)
+
+# Nine tenths of that cost widens the regional limits, and leaves the firm national ones.
+budget = cost * 9 // 10
+write(
+    "targets.csv",
+    "indicator,region,margin,firm",
+    [f"{i},{r},{m}%,{'yes' if r == 'national' else 'no'}" for (i, r), m in limits.items()],
+)
+[summary], *sections = run("--budget", f"{budget:,}")
+available, spent, left, scale = map(int, summary)
+assert available == budget == spent + left and left >= 0 and scale > 100, summary
+for row in sections[2]:
+    asked = row.pop()
+    assert float(asked) == limits[row[0], row[1]], row
+scaled = {(i, r): m if r == "national" else min(m * scale, 9999) / 100 for (i, r), m in limits.items()}
+assert audit(sections, scaled) == spent
+
+# The national targets alone need more than three quarters of it.
+refusal = subprocess.run([*command, f"--budget={cost * 3 // 4}"], encoding="utf-8", capture_output=True)
+assert refusal.returncode == 1 and refusal.stdout == "", refusal.returncode
+assert refusal.stderr.startswith("Refused: the budget is too small."), refusal.stderr
 
 # A refusal of this size still names every target that the largest sample misses.
 write("targets.csv", "indicator,region,margin", [f"{i},{r},0.01%" for i, r in limits])
 refusal = subprocess.run(command, encoding="utf-8", capture_output=True)
 assert refusal.returncode == 1 and refusal.stdout == "", refusal.returncode
 named = [tuple(line.split()[:2]) for line in refusal.stderr.splitlines()[2:-1]]
-plan = {name: (r.villages, r.households // r.villages) for name, r in regions.items()}
-assert sorted(named) == sorted(key for key in limits if exact_margin(*key) > 0.01)
+largest = {name: (r.villages, r.households // r.villages) for name, r in regions.items()}
+assert sorted(named) == sorted(key for key in limits if exact_margin(largest, *key) > 0.01)
