@@ -91,7 +91,6 @@ pub fn fit(survey: Survey, plain: Allocation, available: Cents) -> Fit {
 
   widest = plan_at(survey, scaling.widest)
   if widest.spent() > available { fail TooSmall { needed: min(asked.spent(), widest.spent()) } }
-  proof asked_plan_is_at_100(survey, asked)
   tighten(survey, available, widest, scaling.as_asked)
 }
 
@@ -108,9 +107,12 @@ fn tighten(survey: Survey, available: Cents, start: Fit, floor: Int) -> Fit {
 
   var best = start, too_tight = floor
   while too_tight + 1 < best.scale {
+    // One end always fits.
     invariant best.is_plan_for(survey) and best.spent() <= available
-    invariant 0 <= too_tight < best.scale <= start.scale
+
+    // The other never does.
     invariant is_too_tight(survey, available, too_tight)
+    invariant 0 <= too_tight < best.scale <= start.scale
     invariant if start.scale <= 100 and start.widens_nothing(survey) { best.widens_nothing(survey) }
 
     tried = plan_at(survey, next_scale(too_tight, best.scale))
@@ -135,12 +137,4 @@ fn plan_at(survey: Survey, scale: Scale) -> Fit {
   }
 
   Fit { scale, scaled, found }
-}
-
-// The plan at 100% is the plan without a budget, so `fit` needn't make it twice.
-proof fn asked_plan_is_at_100(survey: Survey, asked: Fit) {
-  require scaling.is_reachable(survey), asked.is_plan_for(survey), identical(asked.scaled, survey)
-  claim if plan_at(survey, scaling.as_asked) returns again {
-    identical(again.scaled, asked.scaled) and identical(again.found, asked.found)
-  }
 }
