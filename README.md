@@ -36,6 +36,23 @@ Margins are at 95% confidence, unless you add an option such as `--confidence 90
 
 If even the largest allowed sample misses a target, there's no plan. Each such target is named on standard error, with the best margin that's possible, and the exit code is 1. Add `--confidence 99.9` to the example to see that. Bad input exits with 2, and a report that couldn't be written with 3. A reader that goes away, as `head` does, gives 141, and `--help` gives 101 if it can't be written.
 
+## Fitting a fixed budget
+`--budget AMOUNT` finds the precision that the money buys. Write the amount like a price, above 0 and up to a trillion. With `--budget 150,000,000`, the example gives:
+
+    Budget
+      Available        Spent       Left  Scale
+    150,000,000  147,672,000  2,328,000   121%
+    ...
+    Indicator      Area      Margin   Limit   Asked
+    bed net use    national   ±2.97   ±3.03   ±2.50
+    bed net use    Kampala    ±9.06   ±9.08   ±7.50
+
+A target whose `firm` column says `yes` keeps its limit. All the others are multiplied by one scale, a whole percentage, and rounded up to 0.01. So a short budget widens them, and a generous one tightens them. Each stops at its best possible margin, and at ±99.99. The usual report follows for those limits, and `Asked` shows them as you wrote them.
+
+The scale's plan fits the budget, and the plan at one percentage point less doesn't, unless the scale is 1%. The search isn't exact, so a still smaller scale may happen to fit. If every target is firm, the scale is 100%.
+
+The budget is refused, with exit code 1, if it covers neither the plan as you asked for it nor the one with every limit that isn't firm at ±99.99. The message names the least amount that would be accepted. A target that's out of reach as you wrote it is refused whatever the budget.
+
 ## Input
 There are three CSV files. Write each percentage with its % sign.
 
@@ -52,6 +69,7 @@ There are three CSV files. Write each percentage with its % sign.
 | | `icc` | how alike neighbors are (the intracluster correlation), from 0 to 1 |
 | targets | `indicator`, `region` | the region may be `national` |
 | | `margin` | the error limit. `5%` means ±5 percentage points |
+| | `firm` | optional. `yes` keeps `--budget` from moving this limit, and `no` or a blank lets it |
 
 In rates and targets, the region `*` stands for each region that has no row of its own for that indicator.
 
@@ -70,17 +88,23 @@ Up to ten targets are listed as driving the budget:
 
 146 regions with 10 indicators take about 3 seconds. Time grows with the square of the regions or faster, so 500 can take two minutes, and thousands aren't practical.
 
+With `--budget`, 146 regions with 10 indicators took 2 to 8 seconds for budgets from half of the plan's cost upward, and up to 30 seconds for smaller ones. 300 regions took up to two minutes.
+
 ## What's proved, and what's tested
 These are proved, for every run that finishes. Each margin here is by the program's own variance formula, in floating point.
 - Every region gets whole numbers, at least two villages, and no more villages or households than exist or than its caps allow.
-- The final plan meets every target, by that formula applied to its whole numbers.
+- The final plan meets every target, at its scaled limit if there's a budget, by that formula applied to its whole numbers.
 - A target is met exactly when its margin, rounded up for printing, is within its limit.
-- A survey is refused exactly when the largest allowed sample misses a target, and the refusal holds exactly the targets that it misses. No other allowed plan meets any of those.
+- Apart from a budget that's too small, a survey is refused exactly when the largest allowed sample misses a target, and the refusal holds exactly the targets that it misses. No other allowed plan meets any of those.
 - A target is refused exactly when its limit is below its best possible margin.
 - The total cost is exactly the sum of the plan's villages and households at their prices.
 - Nothing is spare. Take away villages, or households per village, in any regions, and a target is missed. A plan that has less of one thing and more of another may still be cheaper.
 - The "at most … above" figure is true if the solver's lower bound is, and is the least that the bound supports. The bound itself is only tested.
-- Apart from `--help`, exit code 0 means that the whole report for that plan was written, and nothing else. The plan and the report are given the confidence that was asked for. Turning that into z is only tested.
+- A plan never costs more than the budget, and meets each firm target as it was written.
+- If the plan without a budget is affordable, the budget isn't refused and no limit is widened.
+- Each limit is scaled as described above, and the plan is the one that those limits get without a budget. The scale is 100% if every target is firm. Otherwise it's 1%, or the next one down doesn't fit.
+- A budget is refused exactly when it's below the cheaper of the two plans described above, and the refusal holds that plan's cost.
+- Apart from `--help`, exit code 0 means that the whole report for that plan was written, and nothing else. The plan and the report are given the confidence, and any budget, that were asked for. Turning the confidence into z is only tested.
 - A refusal is sent to standard error, exits with 1, and writes nothing to standard output.
 
 The proofs start from the survey as it was read, and stop at the numbers, before they're put into tables. These are only tested:
@@ -88,7 +112,9 @@ The proofs start from the survey as it was read, and stop at the numbers, before
 - That the plan is inexpensive, and that the lower bound is true. Tiny surveys are compared with every possible plan, and single regions of a real size, or pairs in which one runs out of villages, with their cheapest. The bound and its printed figure are also tried at prices from a cent to a trillion.
 - The targets that drive the budget. Shares are compared with shadow prices that are measured by moving each limit, and printed savings with a second run at the wider limit. Dropping a target must save no more than its share.
 - Reading the files and printing the report. Surveys are generated, up to the largest counts and prices, and their printed sizes, costs and margins are recomputed from the input. Printed best possible margins are tried as limits. test/large.py audits a report and a refusal for 146 regions.
+- Reading `--budget` and `firm`, and printing the Budget section and `Asked`, including that Spent and Left add up. Generated reports are compared with a second run at their limits, with no budget, and test/large.py audits one for 146 regions.
+- That more money never gives a wider scale.
 - Exit codes 2 and 3. test/run.sh gives the built program output that's closed, full or cut short.
 - That a run finishes, and doesn't crash.
 
-Indexes and overflow are checked as the program runs, and so is that the lower bound isn't above the plan's cost, and that a step up in the search still meets the targets. If one of those checks failed, it would stop with exit code 101.
+Indexes and overflow are checked as the program runs, and so is that the lower bound isn't above the plan's cost, that scaled limits can be met, and that a step up in the search still meets the targets. If one of those checks failed, it would stop with exit code 101.
