@@ -1,15 +1,15 @@
 # Notes
 
 ## Open questions about the spec
-- **May a budget be above a trillion?** Not here, since it's written like a price and prices stop there. A plan can cost more, so a refusal can name an amount that can't be entered.
+- **What if a region has fewer villages than `--min-villages`, or a lower `max_villages`?** It gets every village that it may, and that counts as its minimum. More would break rule 1, and refusing the survey would break rule 4. The report's last line and a budget's refusal still give the number that was asked for.
 
 ## Rules that must always hold
 1. We're never sent to more villages, or more households, than exist or than we allowed.
-2. Every region gets at least two villages, and a whole number of households in each.
+2. Every region gets at least the minimum of villages, whatever the budget, and a whole number of households in each. The minimum is `--min-villages`, or all that rule 1 allows there if that's fewer, and is never below two.
 3. The plan that we're given meets every target at the limit that the report shows, and its margins are worked out from its own whole numbers. That limit is the one we wrote if the target is firm, or if there's no budget.
 4. If even the largest allowed sample misses a target as we wrote it, we get no plan and are told each such target, whatever the budget. We're never refused a target that some plan could meet, unless the budget is too small.
 5. The cost that we're shown is exactly what the plan's villages and households cost.
-6. We don't pay for a village or an interview that the limits in the report don't need.
+6. Beyond the minimum, we don't pay for a village or an interview that the limits in the report don't need.
 7. The plan never costs more than our budget, and Spent and Left add up to it exactly.
 8. If the plan without a budget is one that we can afford, we're never refused, and no limit is widened.
 
@@ -32,7 +32,8 @@
 - A plan asks for at most the households of the region's average village, rounded down. Where villages differ much in size, give the smallest as `max_per_village`.
 - The plan counts the households to approach, and each is paid for. Only those expected to respond add precision.
 - A margin is half the width of a normal confidence interval, with the term for uneven response, for each target by itself. That's optimistic for a region with very few villages or responses, or a rate near 0% or 100%, and it leaves out any bias from nonresponse.
-- There's no least number of responses, beyond two villages of one household. So ±10 points on a rate of 98% can get just 12 households.
+- There's no least number of responses, beyond one household in each of the minimum's villages. So ±10 points on a rate of 98% can get just 12 households.
 - The search needn't find the cheapest plan, so long as its "at most" figure is true. Where several regions have only a handful of villages, a plan can on rare occasions be a tenth above the cheapest.
+- A budget stops at a trillion, as a price does. A plan can cost more, so a refusal can name an amount that can't be entered.
 - A few hundred regions are enough.
 - Help that can't be written exits with 101, and a closed pipe with 141.
