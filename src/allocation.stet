@@ -60,10 +60,22 @@ pub fn allocate(survey: Survey) -> Allocation {
     }
   }
 
-  // Nothing is spare: take away any villages or households, in any regions, and a target is missed.
+  // A region gets fewer villages than the minimum only if it has no more, or its cap allows no
+  // more.
+  claim if succeeds {
+    every at, region in survey.regions {
+      result.plan[at].villages >= survey.min_villages
+        or result.plan[at].villages == region.villages
+        or result.plan[at].villages == region.max_villages
+    }
+  }
+
+  // Nothing is spare: take away any villages beyond the minimum, or any households, in any regions,
+  // and a target is missed.
   claim if succeeds {
     every smaller: List<Sample> {
       if plan_is_within(smaller, result.plan)
+          and survey.keeps_minimum(smaller)
           and precision.meets_all(survey, smaller) returns true {
         smaller == result.plan
       }
@@ -78,8 +90,10 @@ pub fn allocate(survey: Survey) -> Allocation {
   }
 
   ideal = relaxation.solve(survey)
-  rounded =
-    List.filled_by(survey.regions.size, at => rounding.round(survey.regions[at], ideal.samples[at]))
+  rounded = List.filled_by(
+    survey.regions.size,
+    at => rounding.round(survey.regions[at], survey.min_villages, ideal.samples[at]),
+  )
   trimmed = draft.trim(survey, draft.repair(survey, rounded))
   plan = spare.remove(survey, trade.improve(survey, trimmed, ideal.lower_bound))
   Allocation { plan, lower_bound: ideal.lower_bound, pulls: ideal.pulls }

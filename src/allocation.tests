@@ -1,14 +1,17 @@
 import ./fixtures {
   Scale, country, extreme_survey, random_survey, region, sample, short_of_villages, survey_of, tiny,
+  with_minimum,
 }
 import ./model
 import ./survey { Expectation, Indicator, Region }
 
 test "tiny surveys agree with trying every plan" {
+  has_minimum = each(false, true)
   var planned = 0, refused = 0, beaten = 0
   for seed in 0..400 {
-    survey = random_survey(seed, tiny)
-    plans = model.every_plan(survey.regions)
+    var survey = random_survey(seed, tiny)
+    if has_minimum { survey = with_minimum(survey, seed) }
+    plans = model.every_plan(survey.regions, survey.min_villages)
     found = allocate(survey) catch e {
       expect not e.targets.is_empty()
       expect e.targets
@@ -31,7 +34,9 @@ test "tiny surveys agree with trying every plan" {
 }
 
 test "a plan of a real size meets its targets, with no village or interview to spare" {
-  survey = random_survey(each(0..200), country)
+  seed = each(0..200)
+  plain = random_survey(seed, country)
+  survey = each(plain, with_minimum(plain, seed))
   found = allocate(survey) catch _ {
     expect not model.meets_all(survey, survey.largest_plan())
     return
@@ -39,7 +44,9 @@ test "a plan of a real size meets its targets, with no village or interview to s
 
   expect model.meets_all(survey, found.plan)
   expect found.lower_bound <= survey.cost(found.plan) <= found.lower_bound * 105 / 100
-  for smaller in model.one_step_smaller(found.plan) { expect not model.meets_all(survey, smaller) }
+  for smaller in model.one_step_smaller(survey, found.plan) {
+    expect not model.meets_all(survey, smaller)
+  }
 }
 
 // One village in a billion can change a margin by less than the model's rounding differs from the
@@ -52,13 +59,17 @@ fn check_extreme(survey: Survey) {
     expect margin <= F64(target.limit) + 1e-9
   }
 
-  for smaller in model.one_step_smaller(found.plan) {
+  for smaller in model.one_step_smaller(survey, found.plan) {
     expect not precision.meets_all(survey, smaller)
   }
 }
 
 test "huge samples and lopsided prices meet their targets, with nothing to spare" (seed: u32) {
   for offset in 0..5 { check_extreme(extreme_survey(5 * Int(seed) + offset)) }
+}
+
+test "nothing is spare beyond a minimum of up to a billion villages" (seed: u32) {
+  check_extreme(with_minimum(extreme_survey(seed), seed))
 }
 
 test "nothing is spare in the surveys where trimming alone left something" {
@@ -106,12 +117,14 @@ test "nothing is spare in a region that barely affects the national margin" {
 
 // The search is local, so a distant sample that happens to round well can be a little cheaper.
 test "in a single region of a real size, no sample that's 1% cheaper meets the targets" {
-  survey = random_survey(each(0..300), Scale { ..country, regions: 1 })
+  seed = each(0..300)
+  plain = random_survey(seed, Scale { ..country, regions: 1 })
+  survey = each(plain, with_minimum(plain, seed))
   found = allocate(survey) catch _ { return }
   largest = survey.regions[0].largest_sample()
   for m in 1..=largest.per_village {
     affordable = Int(survey.cost(found.plan) * 99 / 100 / (survey.cost([sample(2, m)]) / 2))
-    if affordable >= 2 {
+    if affordable >= model.fewest_villages(survey.regions[0], survey.min_villages) {
       expect not model.meets_all(survey, [sample(min(affordable, largest.villages), m)])
     }
   }
@@ -200,4 +213,13 @@ test "rounding one region's households down isn't made up for at great cost in a
   known = [sample(17, 19), sample(576, 3)]
   expect model.meets_all(survey, known)
   expect survey.cost(allocate(survey).plan) <= survey.cost(known)
+}
+
+test "the villages that a minimum adds in one region save interviews in another" {
+  regions = [region(3000, 300_000), Region { ..region(3000, 300_000), village_cost: 30_000 }]
+  plain = survey_of(regions, 0.5, 0.1, [Target { indicator: 0, area: :national, limit: 5 }])
+  before = allocate(plain).plan
+  after = allocate(Survey { ..plain, min_villages: 25 }).plan
+  expect before[1].villages < 25 and after[1].villages == 25
+  expect after[0].households() < before[0].households()
 }

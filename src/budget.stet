@@ -47,6 +47,9 @@ pub fn fit(survey: Survey, plain: Allocation, available: Cents) -> Fit {
       and result.spent() <= available
   }
 
+  // No budget lowers the minimum.
+  claim if succeeds { survey.keeps_minimum(result.found.plan) }
+
   // A firm target is met as it was written, and every other at its scaled limit.
   claim if succeeds { precision.meets_all(result.scaled, result.found.plan) }
   claim if succeeds {

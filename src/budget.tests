@@ -1,6 +1,6 @@
 import random
 import ./fixtures {
-  country, extreme_survey, random_survey, region, survey_of, tiny, with_firm_targets,
+  country, extreme_survey, random_survey, region, survey_of, tiny, with_firm_targets, with_minimum,
 }
 import ./model
 import ./precision
@@ -45,6 +45,10 @@ fn checked_scale(survey: Survey, available: Cents) -> Int {
     expect margin <= F64(target.limit) + 1e-9
   }
 
+  for at, place in survey.regions {
+    expect fitted.found.plan[at].villages >= model.fewest_villages(place, survey.min_villages)
+  }
+
   if cost_of(survey) <= available { expect fitted.scale <= 100 }
   if survey.targets.all(target => target.is_firm) {
     expect fitted.scale == 100
@@ -85,4 +89,10 @@ test "the tightest limit can be widened until two households are enough" {
   fitted = fit_to(survey_of([region(100, 9000)], 0.5, 0.0, [target]), 64_000)
   expect fitted.spent() == 64_000 and fitted.scaled.targets[0].limit == 69.29
   expect fitted.scale == 692_801
+}
+
+test "the rules hold with a minimum of villages" {
+  seed = each(0..20)
+  survey = each(random_survey(seed, tiny), random_survey(seed, country), extreme_survey(seed))
+  check_budgets(with_minimum(with_firm_targets(survey, seed), seed), seed)
 }

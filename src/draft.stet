@@ -22,9 +22,7 @@ type Draft {
   move_fee: Cents,
 }
 
-spec fn Move.is_allowed(self, survey: Survey) -> Bool {
-  @region < survey.regions.size and survey.regions[@region].allows(@sample)
-}
+spec fn Move.is_allowed(self, survey: Survey) -> Bool { survey.allows_in(@region, @sample) }
 
 spec fn all_allowed(survey: Survey, moves: [Move]) -> Bool {
   every move in moves { move.is_allowed(survey) }
@@ -76,7 +74,8 @@ fn loads_of(survey: Survey, plan: [Sample]) -> List<F64> {
 fn moves_from(survey: Survey, at: Size, current: Sample, stakes: [Stake]) -> List<Move> {
   claim all_allowed(survey, result)
 
-  var moves = rounding.neighbors(survey.regions[at], current).map(sample => Move {
+  neighbors = rounding.neighbors(survey.regions[at], survey.min_villages, current)
+  var moves = neighbors.map(sample => Move {
     region: at,
     sample,
     extra_cost: survey.regions[at].cost(sample) - survey.regions[at].cost(current),

@@ -1,6 +1,6 @@
 // Which targets the budget goes to, and what loosening each would save.
 import ./allocation { Allocation }
-import ./survey { Cents, Limit, Percent, Survey, Target, smallest_sample, widest_limit }
+import ./survey { Cents, Limit, Percent, Survey, Target, widest_limit }
 
 // Each one that's listed takes a whole new plan to work out its saving.
 const max_listed = 10
@@ -44,10 +44,11 @@ fn costs_by_target(survey: Survey, found: Allocation) -> List<F64> {
   var total_pull = List.filled(survey.regions.size, 0.0)
   for pull in found.pulls { total_pull[pull.region] += pull.strength }
 
+  smallest = survey.smallest_plan()
   var costs = List.filled(survey.targets.size, 0.0)
   for pull in found.pulls {
     region = survey.regions[pull.region]
-    beyond_minimum = region.cost(found.plan[pull.region]) - region.cost(smallest_sample)
+    beyond_minimum = region.cost(found.plan[pull.region]) - region.cost(smallest[pull.region])
     costs[pull.target] += F64(beyond_minimum) * pull.strength / total_pull[pull.region]
   }
 

@@ -170,6 +170,13 @@ pub fn with_firm_targets(survey: Survey, seed: Int) -> Survey {
   Survey { ..survey, targets }
 }
 
+// The same survey, with a minimum above two. Some of its regions may have fewer villages than that.
+pub fn with_minimum(survey: Survey, seed: Int) -> Survey {
+  var rng = random.new(-1 - seed)
+  villages = survey.regions[seed % survey.regions.size].villages
+  Survey { ..survey, min_villages: any_magnitude(edit rng, 3, max(villages, 3)) }
+}
+
 // Each number of digits is as likely as another, and the two ends are common.
 fn any_magnitude(edit rng: random.Rng, low: Int, high: Int) -> Int {
   match rng.below(8) {

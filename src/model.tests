@@ -35,11 +35,15 @@ pub fn meets_all(survey: Survey, plan: [Sample]) -> Bool {
   survey.targets.all(target => meets(survey, target, plan))
 }
 
-pub fn every_plan(regions: [Region]) -> List<List<Sample>> {
+pub fn fewest_villages(place: Region, min_villages: Int) -> Int {
+  min(min(min_villages, place.villages), place.max_villages else min_villages)
+}
+
+pub fn every_plan(regions: [Region], min_villages: Int) -> List<List<Sample>> {
   last = regions.last() else return [[]]
   var plans = List<List<Sample>>()
-  for start in every_plan(regions[..regions.size - 1]) {
-    for n in 2..=last.villages {
+  for start in every_plan(regions[..regions.size - 1], min_villages) {
+    for n in fewest_villages(last, min_villages)..=last.villages {
       for m in 1..=last.households / last.villages {
         if n <= (last.max_villages else n) and m <= (last.max_per_village else m) {
           plans.push(start + [sample(n, m)])
@@ -59,9 +63,9 @@ pub fn cheapest(survey: Survey) -> i128? {
   most_villages = min(Int(last.villages), last.max_villages else last.villages)
   most_households = min(last.households / last.villages, last.max_per_village else last.households)
   var costs = List<i128>()
-  for start in every_plan(others) {
+  for start in every_plan(others, survey.min_villages) {
     for m in 1..=most_households {
-      var too_few = 1, enough = most_villages
+      var too_few = fewest_villages(last, survey.min_villages) - 1, enough = most_villages
       if not meets_all(survey, start + [sample(enough, m)]) { continue }
       while too_few + 1 < enough {
         n = (too_few + enough) / 2
@@ -75,15 +79,16 @@ pub fn cheapest(survey: Survey) -> i128? {
   costs.min()
 }
 
-// The plans that have one village fewer in one region, or one household fewer in each village.
-pub fn one_step_smaller(plan: [Sample]) -> List<List<Sample>> {
+// The plans that have one village fewer in one region, or one household fewer in each village, and
+// that keep the minimum.
+pub fn one_step_smaller(survey: Survey, plan: [Sample]) -> List<List<Sample>> {
   var plans = List<List<Sample>>()
   for at, chosen in plan {
     for (n, m) in [
       (chosen.villages - 1, Int(chosen.per_village)),
       (Int(chosen.villages), chosen.per_village - 1),
     ] {
-      if n < 2 or m < 1 { continue }
+      if n < fewest_villages(survey.regions[at], survey.min_villages) or m < 1 { continue }
       var smaller = copy plan
       smaller[at] = sample(n, m)
       plans.push(smaller)

@@ -4,7 +4,7 @@
 // priced variance is least. Prices then rise for the targets that are missed, and fall for the
 // rest, until they settle. The problem is convex, so they settle at its optimum.
 import ./precision
-import ./survey { Cents, Region, Survey, Target }
+import ./survey { Cents, Region, Survey, Target, VillageCount }
 
 const tolerance = 1e-10
 
@@ -73,7 +73,7 @@ fn balance(falling: F64, rising: F64, low: F64, high: F64) -> F64 {
   (falling / rising).sqrt()
 }
 
-fn best_sample(region: Region, priced: Curve) -> FractionalSample {
+fn best_sample(region: Region, min_villages: VillageCount, priced: Curve) -> FractionalSample {
   travel = F64(region.village_cost.units)
   interview = F64(region.household_cost.units)
   largest = region.largest_sample()
@@ -82,7 +82,7 @@ fn best_sample(region: Region, priced: Curve) -> FractionalSample {
   villages = balance(
     priced.between + priced.within / ideal,
     travel + interview * ideal,
-    2.0,
+    F64(region.smallest_sample(min_villages).villages),
     F64(largest.villages),
   )
 
@@ -167,7 +167,10 @@ pub fn solve(survey: Survey) -> Relaxation {
   var best_dual = 0.0
   loop {
     priced = priced_curves(survey.regions.size, constraints, prices)
-    samples = List.filled_by(priced.size, at => best_sample(survey.regions[at], priced[at]))
+    samples = List.filled_by(
+      priced.size,
+      at => best_sample(survey.regions[at], survey.min_villages, priced[at]),
+    )
     loads = constraints.map(constraint => constraint.load(samples))
 
     var total = 0.0, penalty = 0.0, imbalance = 0.0

@@ -1,5 +1,7 @@
 // These tests read the figures back from the report's text.
-import ./fixtures { Scale, country, random_survey, region, survey_of, tiny, with_lopsided_prices }
+import ./fixtures {
+  Scale, country, random_survey, region, survey_of, tiny, with_lopsided_prices, with_minimum,
+}
 import ./model
 import ./printed { hundredths }
 import ./survey { Price, Region }
@@ -15,9 +17,11 @@ fn check_excess(survey: Survey, found: Allocation, cheapest: Cents) {
 
 test "the excess that's printed holds against every plan of a tiny survey" {
   var beaten = 0
-  for seed in 0..300 {
-    ordinary = random_survey(seed, tiny)
-    good = model.every_plan(ordinary.regions).filter(plan => model.meets_all(ordinary, plan))
+  for seed in 0..600 {
+    var ordinary = random_survey(seed, tiny)
+    if seed >= 300 { ordinary = with_minimum(ordinary, seed) }
+    good = model.every_plan(ordinary.regions, ordinary.min_villages)
+      .filter(plan => model.meets_all(ordinary, plan))
     if good.is_empty() { continue }
     for survey in [ordinary, with_lopsided_prices(ordinary, seed)] {
       found = allocation.allocate(survey)
@@ -34,7 +38,7 @@ test "the excess that's printed holds against every plan of a tiny survey" {
 test "the excess that's printed holds in a single region of a real size" {
   seed = each(0..100)
   ordinary = random_survey(seed, Scale { ..country, regions: 1 })
-  survey = each(ordinary, with_lopsided_prices(ordinary, seed))
+  survey = each(ordinary, with_lopsided_prices(ordinary, seed), with_minimum(ordinary, seed))
   cheapest = model.cheapest(survey) else return
   check_excess(survey, allocation.allocate(survey), cheapest)
 }

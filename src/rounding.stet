@@ -1,13 +1,19 @@
 // The samples of whole numbers that are worth trying in one region.
 import ./relaxation { FractionalSample }
-import ./survey { Region, Sample }
+import ./survey { Region, Sample, VillageCount }
 
-fn nearest_allowed(region: Region, villages: F64, per_village: F64) -> Sample {
-  claim region.allows(result)
+fn nearest_allowed(
+  region: Region,
+  min_villages: VillageCount,
+  villages: F64,
+  per_village: F64,
+) -> Sample {
+  claim region.allows(result) and region.keeps_minimum(result, min_villages)
 
+  smallest = region.smallest_sample(min_villages)
   largest = region.largest_sample()
   Sample {
-    villages: villages.round().to_int_clamped(2, largest.villages),
+    villages: villages.round().to_int_clamped(smallest.villages, largest.villages),
     per_village: per_village.round().to_int_clamped(1, largest.per_village),
   }
 }
@@ -21,33 +27,36 @@ fn per_village_for(region: Region, budget: F64, villages: F64) -> F64 {
 }
 
 // Households per village are rounded first, and the villages make up the difference in cost.
-pub fn round(region: Region, ideal: FractionalSample) -> Sample {
-  claim region.allows(result)
+pub fn round(region: Region, min_villages: VillageCount, ideal: FractionalSample) -> Sample {
+  claim region.allows(result) and region.keeps_minimum(result, min_villages)
 
   per_village = ideal.per_village.round()
   nearest_allowed(
     region,
+    min_villages,
     villages_for(region, relaxation.cost(region, ideal), per_village),
     per_village,
   )
 }
 
 // Samples that cost a little more or less, including those that trade villages for households.
-pub fn neighbors(region: Region, sample: Sample) -> List<Sample> {
-  claim every neighbor in result { region.allows(neighbor) }
+pub fn neighbors(region: Region, min_villages: VillageCount, sample: Sample) -> List<Sample> {
+  claim every neighbor in result {
+    region.allows(neighbor) and region.keeps_minimum(neighbor, min_villages)
+  }
 
   here = FractionalSample { villages: F64(sample.villages), per_village: F64(sample.per_village) }
   budget = relaxation.cost(region, here)
   var found = List<Sample>()
   for per_village in counts_near(here.per_village) {
     for villages in counts_near(villages_for(region, budget, per_village)) {
-      found.push_unique(nearest_allowed(region, villages, per_village))
+      found.push_unique(nearest_allowed(region, min_villages, villages, per_village))
     }
   }
 
   for villages in counts_near(here.villages) {
     for per_village in counts_near(per_village_for(region, budget, villages)) {
-      found.push_unique(nearest_allowed(region, villages, per_village))
+      found.push_unique(nearest_allowed(region, min_villages, villages, per_village))
     }
   }
 

@@ -32,6 +32,7 @@ pub spec fn is_scaled(scaled: Survey, asked: Survey, scale: Scale) -> Bool {
   identical(scaled.regions, asked.regions)
     and identical(scaled.indicators, asked.indicators)
     and identical(scaled.z_score, asked.z_score)
+    and scaled.min_villages == asked.min_villages
     and scaled.targets.size == asked.targets.size
     and every at, target in asked.targets {
       if target.is_firm {

@@ -3,11 +3,12 @@
 import ./precision
 import ./survey { Sample, Survey, plan_is_within }
 
-// No smaller plan that meets the targets takes anything from this region.
+// No smaller plan that keeps the minimum and meets the targets takes anything from this region.
 pub spec fn is_all_needed(survey: Survey, plan: [Sample], at: Int) -> Bool {
   every smaller: List<Sample> {
     if 0 <= at < plan.size
         and plan_is_within(smaller, plan)
+        and survey.keeps_minimum(smaller)
         and precision.meets_all(survey, smaller) returns true {
       smaller[at] == plan[at]
     }
@@ -35,7 +36,9 @@ pub fn remove(survey: Survey, plan: [Sample]) -> List<Sample> {
 fn long_cut(survey: Survey, plan: [Sample], at: Size) -> List<Sample>? {
   proved require survey.allows(plan), at < plan.size
   claim match result {
-    some(smaller) => plan_is_within(smaller, plan) and precision.meets_all(survey, smaller)
+    some(smaller) => plan_is_within(smaller, plan)
+      and survey.keeps_minimum(smaller)
+      and precision.meets_all(survey, smaller)
     none => is_all_needed(survey, plan, at)
   }
 
@@ -45,15 +48,17 @@ fn long_cut(survey: Survey, plan: [Sample], at: Size) -> List<Sample>? {
 }
 
 // The plan with `step` fewer villages in a region, or that many fewer households in each, if it
-// still meets the targets.
+// still keeps the minimum and meets the targets.
 fn cut_by(survey: Survey, plan: [Sample], at: Size, step: Int) -> List<Sample>? {
   proved require survey.allows(plan), at < plan.size, step >= 1
   claim match result {
-    some(smaller) => plan_is_within(smaller, plan) and precision.meets_all(survey, smaller)
+    some(smaller) => plan_is_within(smaller, plan)
+      and survey.keeps_minimum(smaller)
+      and precision.meets_all(survey, smaller)
     none => step > 1 or is_all_needed(survey, plan, at)
   }
 
-  if plan[at].villages - step >= 2 {
+  if plan[at].villages - step >= survey.regions[at].smallest_sample(survey.min_villages).villages {
     var fewer_villages = copy plan
     fewer_villages[at].villages -= step
     if precision.meets_all(survey, fewer_villages) { return fewer_villages }

@@ -14,3 +14,9 @@ test "a plan with nothing spare is left alone" {
   survey = survey_of([region(1000, 1_000_000_000)], 0.5, 0.0, [five_points])
   expect remove(survey, [sample(35, 11)]) == [sample(35, 11)]
 }
+
+test "the minimum's villages aren't spare, but their interviews can be" {
+  regions = [region(1000, 1_000_000_000), region(1000, 1_000_000_000)]
+  survey = Survey { ..survey_of(regions, 0.5, 0.0, [five_points]), min_villages: 35 }
+  expect remove(survey, survey.largest_plan()) == [sample(35, 11), sample(35, 1)]
+}

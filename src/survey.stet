@@ -8,6 +8,7 @@ pub type Nonresponse = Percent where 0 <= it < 100
 pub type Limit = Percent where 0 < it < 100
 
 pub const widest_limit: Limit = 99.99
+pub const default_min_villages: VillageCount = 2
 
 pub type Amount = Decimal(2)
 pub type Price = Amount where 0 <= it <= 1_000_000_000_000
@@ -17,8 +18,6 @@ pub type Cents = i128
 
 // `per_village` is how many households are approached in each village, whether or not they respond.
 pub data Sample { villages: VillageCount, per_village: Count }
-
-pub const smallest_sample = Sample { villages: 2, per_village: 1 }
 
 pub fn Sample.households(self) -> Int { @villages * @per_village }
 
@@ -58,6 +57,22 @@ pub fn Region.largest_sample(self) -> Sample {
     villages: min(@villages, @max_villages else @villages),
     per_village: min(village_size, @max_per_village else village_size),
   }
+}
+
+// The sample has that many villages, or else all that exist or that the user allowed.
+pub spec fn Region.keeps_minimum(self, sample: Sample, min_villages: VillageCount) -> Bool {
+  sample.villages >= min_villages
+    or sample.villages >= @villages
+    or sample.villages >= (@max_villages else @villages)
+}
+
+pub fn Region.smallest_sample(self, min_villages: VillageCount) -> Sample {
+  claim @allows(result)
+  claim every sample: Sample {
+    @keeps_minimum(sample, min_villages) == result.is_within(sample)
+  }
+
+  Sample { villages: min(min_villages, @largest_sample().villages), per_village: 1 }
 }
 
 pub fn Region.travel_cost(self, sample: Sample) -> Cents {
@@ -102,6 +117,7 @@ pub data Survey {
   indicators: List<Indicator>,
   targets: List<Target>,
   z_score: ZScore,
+  min_villages: VillageCount = default_min_villages,
 }
   where indicators.all(indicator => indicator.by_region.size == regions.size),
     targets.all(target => target.indicator < indicators.size),
@@ -116,9 +132,20 @@ fn Area.exists_among(self, region_count: Int) -> Bool {
 
 pub fn Survey.households(self) -> Int { @regions.sum(region => region.households) }
 
+pub spec fn Survey.allows_in(self, at: Size, sample: Sample) -> Bool {
+  at < @regions.size
+    and @regions[at].allows(sample)
+    and @regions[at].keeps_minimum(sample, @min_villages)
+}
+
 // A plan has a sample for each region, in the regions' order.
 pub spec fn Survey.allows(self, plan: [Sample]) -> Bool {
-  plan.size == @regions.size and every at, sample in plan { @regions[at].allows(sample) }
+  plan.size == @regions.size and every at, sample in plan { @allows_in(at, sample) }
+}
+
+pub spec fn Survey.keeps_minimum(self, plan: [Sample]) -> Bool {
+  plan.size == @regions.size
+    and every at, sample in plan { @regions[at].keeps_minimum(sample, @min_villages) }
 }
 
 // The plan has no more villages than the other in any region, and no more households in each.
@@ -128,7 +155,9 @@ pub spec fn plan_is_within(plan: [Sample], other: [Sample]) -> Bool {
   }
 }
 
-pub fn Survey.smallest_plan(self) -> List<Sample> { List.filled(@regions.size, smallest_sample) }
+pub fn Survey.smallest_plan(self) -> List<Sample> {
+  @regions.map(region => region.smallest_sample(@min_villages))
+}
 
 pub fn Survey.largest_plan(self) -> List<Sample> {
   claim @allows(result)

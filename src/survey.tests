@@ -2,7 +2,7 @@ import ./fixtures { region, sample, survey_of }
 
 test "the largest sample is every village, at the average size rounded down" {
   expect region(10, 259).largest_sample() == sample(10, 25)
-  expect region(2, 2).largest_sample() == smallest_sample
+  expect region(2, 2).largest_sample() == sample(2, 1)
 }
 
 test "a cap can lower the largest sample, and can't raise it" {
@@ -10,6 +10,12 @@ test "a cap can lower the largest sample, and can't raise it" {
   high = Region { ..region(10, 250), max_villages: 11, max_per_village: 26 }
   expect low.largest_sample() == sample(4, 20)
   expect high.largest_sample() == sample(10, 25)
+}
+
+test "the smallest sample is the minimum, unless fewer villages exist or are allowed" {
+  expect region(20, 500).smallest_sample(12) == sample(12, 1)
+  expect region(10, 500).smallest_sample(12) == sample(10, 1)
+  expect Region { ..region(20, 500), max_villages: 4 }.smallest_sample(12) == sample(4, 1)
 }
 
 test "each village is paid for once, and so is each household" {
