@@ -1,4 +1,4 @@
-// allocate REGIONS RATES TARGETS [--confidence PERCENT] [--budget AMOUNT]
+// allocate REGIONS RATES TARGETS [--confidence PERCENT] [--budget AMOUNT] [--min-villages N]
 import cli
 import io
 import system
@@ -8,7 +8,7 @@ import ./input
 import ./precision { Confidence }
 import ./report
 import ./sheet { Mistake }
-import ./survey { Price, Survey }
+import ./survey { Price, Survey, VillageCount, default_min_villages }
 
 // Finds an inexpensive number of villages and households to survey in each region, while meeting
 // limits on the margins of error. Each file is a CSV with the columns that are listed here.
@@ -18,6 +18,7 @@ data Options {
   targets: cli.File,  // indicator,region,margin, and optionally firm (yes or no)
   confidence: Confidence = 95,  // the confidence level of the margins
   budget: Budget?,  // widen or tighten the limits that aren't firm, to fit this amount
+  min_villages: MinVillages = MinVillages {},  // the least number of villages in each region
 }
 
 Options is cli.Cli {
@@ -25,7 +26,8 @@ Options is cli.Cli {
   rates as "RATES",
   targets as "TARGETS",
   confidence as "--confidence PERCENT",
-  budget as "--budget AMOUNT"
+  budget as "--budget AMOUNT",
+  min_villages as "--min-villages N"
 }
 
 type Budget { amount: Price }
@@ -43,6 +45,20 @@ Budget is FromText {
   }
 }
 
+type MinVillages { count: VillageCount = default_min_villages }
+
+MinVillages is Shown {
+  fn text(self) -> Text { @count.with_commas() }
+}
+
+MinVillages is FromText {
+  misfit = "must be a whole number from 2 to a billion"
+
+  fn read(text: Str) -> MinVillages? {
+    MinVillages { count: try VillageCount.of(try sheet.read_count(text)) }
+  }
+}
+
 const refused: u8 = 1
 const bad_input: u8 = 2
 const lost_output: u8 = 3
@@ -57,12 +73,19 @@ fn load<T: Owned>(file: cli.File, parse: fn(Str) -> T fails Mistake) -> T {
 fn load_survey(options: Options) -> Survey {
   claim if succeeds {
     identical(result.z_score, precision.z_score(options.confidence))
+      and result.min_villages == options.min_villages.count
   }
 
   regions = load(options.regions, text => input.read_regions(text))
   indicators = load(options.rates, text => input.read_rates(text, regions))
   targets = load(options.targets, text => input.read_targets(text, regions, indicators))
-  Survey { regions, indicators, targets, z_score: precision.z_score(options.confidence) }
+  Survey {
+    regions,
+    indicators,
+    targets,
+    z_score: precision.z_score(options.confidence),
+    min_villages: options.min_villages.count,
+  }
 }
 
 fn main() -> u8 {

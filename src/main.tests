@@ -387,6 +387,209 @@ test "the help shows --budget and firm" with scenarios {
   })
 }
 
+// The cases of the ticket that added `--min-villages`.
+
+const uncapped_regions = """
+  region,villages,households,village_cost,household_cost,nonresponse
+  Acholi,3000,360000,400000,20000,10%
+  Karamoja,2200,240000,900000,25000,10%
+  """
+
+fn run_for_nets(
+  options: Str,
+  targets: Str = "bed net use,*,10%",
+  regions: Str = uncapped_regions,
+) -> CommandResult {
+  write_file("regions", regions)
+  write_file(
+    "rates",
+    "indicator,region,rate,icc\nbed net use,Acholi,60%,0.10\nbed net use,Karamoja,60%,0.01\n",
+  )
+  write_file("targets", "indicator,region,margin\n{targets}\n")
+  run_command("{arguments} {options}")
+}
+
+test "a minimum of 2 is the default" with scenarios {
+  stdout = """
+    Sample sizes
+    Region    Villages  Per village  Households  Expected responses
+    Acholi          15           16         240                 216
+    Karamoja         3           49         147                 132
+    Total           18                      387                 348
+
+    Costs
+    Region       Travel  Interviews       Total
+    Acholi    6,000,000   4,800,000  10,800,000
+    Karamoja  2,700,000   3,675,000   6,375,000
+    Total     8,700,000   8,475,000  17,175,000
+    This is at most 0.88% above the cheapest plan that meets the targets.
+
+    Margins of error, in points, at 95% confidence
+    Indicator    Area      Margin   Limit
+    bed net use  national   ±7.21    none
+    bed net use  Acholi    ±10.00  ±10.00
+    bed net use  Karamoja   ±9.99  ±10.00
+
+    Targets that drive the budget
+    Indicator    Area       Limit  Share of cost  Widened to  Would save
+    bed net use  Acholi    ±10.00          58.0%      ±11.00   1,700,000
+    bed net use  Karamoja  ±10.00          26.3%      ±11.00   1,175,000
+    The minimum of two villages in each region takes 15.7%.
+
+    """
+  with_tool(() => {
+    expect run_for_nets("--min-villages 2") == CommandResult { stdout }
+    expect run_for_nets("") == CommandResult { stdout }
+  })
+}
+
+test "the villages that a minimum adds save interviews" with scenarios {
+  stdout = """
+    Sample sizes
+    Region    Villages  Per village  Households  Expected responses
+    Acholi          15           16         240                 216
+    Karamoja        12           10         120                 108
+    Total           27                      360                 324
+
+    Costs
+    Region        Travel  Interviews       Total
+    Acholi     6,000,000   4,800,000  10,800,000
+    Karamoja  10,800,000   3,000,000  13,800,000
+    Total     16,800,000   7,800,000  24,600,000
+    This is at most 1.21% above the cheapest plan that meets the targets.
+
+    Margins of error, in points, at 95% confidence
+    Indicator    Area      Margin   Limit
+    bed net use  national   ±7.13    none
+    bed net use  Acholi    ±10.00  ±10.00
+    bed net use  Karamoja   ±9.61  ±10.00
+
+    Targets that drive the budget
+    Indicator    Area       Limit  Share of cost  Widened to  Would save
+    bed net use  Acholi    ±10.00          23.4%      ±11.00   1,700,000
+    bed net use  Karamoja  ±10.00          11.0%      ±11.00     600,000
+    The minimum of 12 villages in each region takes 65.6%.
+
+    """
+  with_tool(() => {
+    expect run_for_nets("--min-villages 12") == CommandResult { stdout }
+  })
+}
+
+test "a region with no target gets the minimum too" with scenarios {
+  stdout = """
+    Sample sizes
+    Region    Villages  Per village  Households  Expected responses
+    Acholi          25            6         150                 135
+    Karamoja        25            1          25                  22
+    Total           50                      175                 157
+
+    Costs
+    Region        Travel  Interviews       Total
+    Acholi    10,000,000   3,000,000  13,000,000
+    Karamoja  22,500,000     625,000  23,125,000
+    Total     32,500,000   3,625,000  36,125,000
+    This is at most 0.18% above the cheapest plan that meets the targets.
+
+    Margins of error, in points, at 95% confidence
+    Indicator    Area      Margin   Limit
+    bed net use  national  ±10.06    none
+    bed net use  Acholi     ±9.94  ±10.00
+    bed net use  Karamoja  ±20.25    none
+
+    Targets that drive the budget
+    Indicator    Area     Limit  Share of cost  Widened to  Would save
+    bed net use  Acholi  ±10.00           6.9%      ±11.00     500,000
+    The minimum of 25 villages in each region takes 93.1%.
+
+    """
+  with_tool(() => {
+    expect run_for_nets("--min-villages 25", "bed net use,Acholi,10%") == CommandResult { stdout }
+  })
+}
+
+test "a short budget keeps the minimum" with scenarios {
+  stdout = """
+    Budget
+     Available       Spent     Left  Scale
+    22,000,000  21,840,000  160,000   112%
+
+    Sample sizes
+    Region    Villages  Per village  Households  Expected responses
+    Acholi          12           16         192                 172
+    Karamoja        12            8          96                  86
+    Total           24                      288                 258
+
+    Costs
+    Region        Travel  Interviews       Total
+    Acholi     4,800,000   3,840,000   8,640,000
+    Karamoja  10,800,000   2,400,000  13,200,000
+    Total     15,600,000   6,240,000  21,840,000
+    This is at most 1.41% above the cheapest plan that meets the targets.
+
+    Margins of error, in points, at 95% confidence
+    Indicator    Area      Margin   Limit   Asked
+    bed net use  national   ±7.95    none    none
+    bed net use  Acholi    ±11.19  ±11.20  ±10.00
+    bed net use  Karamoja  ±10.65  ±11.20  ±10.00
+
+    Targets that drive the budget
+    Indicator    Area       Limit  Share of cost  Widened to  Would save
+    bed net use  Acholi    ±11.20          16.5%      ±12.32   1,200,000
+    bed net use  Karamoja  ±11.20           9.6%      ±12.32     600,000
+    The minimum of 12 villages in each region takes 73.9%.
+
+    """
+  with_tool(() => {
+    expect run_for_nets("--min-villages 12 --budget 22,000,000") == CommandResult { stdout }
+  })
+}
+
+test "a budget that's too small for the minimum is refused" with scenarios {
+  stderr = "Refused: the budget is too small. "
+    + "A plan with the firm targets and 12 villages in each region needs 16,140,000.\n"
+  with_tool(() => {
+    expect run_for_nets("--min-villages 12 --budget 16,000,000")
+      == CommandResult { exit_code: 1, stderr }
+    expect run_for_nets("--min-villages 12 --budget 16,140,000").exit_code == 0
+  })
+}
+
+test "an unreachable target gets the usual refusal, whatever the minimum" with scenarios {
+  targets = "bed net use,Acholi,10%\nbed net use,Karamoja,0.01%"
+  count = each("12", "1,000,000,000")
+  with_tool(() => {
+    refusal = run_for_nets("--min-villages {count}", targets)
+    expect refusal.exit_code == 1 and refusal.stdout == "" and refusal.stderr.contains("Karamoja")
+    expect refusal == run_for_nets("", targets)
+  })
+}
+
+test "a bad minimum is bad input, and the message names the option" with scenarios {
+  count = each("1", "12.5", "12.0", "0", "-12", "1,2", "1,000,000,001", "1e3", "two", "")
+  with_tool(() => {
+    run = run_for_nets("--min-villages={count}")
+    expect run.exit_code == 2 and run.stdout == ""
+    expect run.stderr.contains("--min-villages") and run.stderr.contains("from 2 to a billion")
+  })
+}
+
+test "a minimum in the thousands is printed with commas" with scenarios {
+  option = "--min-villages {each("1200", "1,200")}"
+  with_tool(() => {
+    expect run_for_nets(option).stdout
+      .ends_with(" of 1,200 villages in each region takes 100.0%.\n")
+    expect run_for_nets("{option} --budget 1").stderr
+      .contains(" and 1,200 villages in each region ")
+  })
+}
+
+test "the help shows --min-villages" with scenarios {
+  with_tool(() => {
+    expect run_command("--help").stdout.contains("--min-villages N")
+  })
+}
+
 // The rest of these tests write generated surveys to files, and audit what's printed for them.
 
 type Kind = tiny | country | extreme

@@ -59,8 +59,13 @@ pub fn refusal(survey: Survey, unreachable: Unreachable) -> Text {
 }
 
 pub fn shortfall(survey: Survey, too_small: TooSmall) -> Text {
-  "Refused: the budget is too small. A plan with the firm targets and two villages in each region "
+  "Refused: the budget is too small. A plan with the firm targets and {minimum(survey)} "
     + "needs {money(survey, too_small.needed)}."
+}
+
+fn minimum(survey: Survey) -> Text {
+  count: Text = if survey.min_villages == 2 { "two" } else { survey.min_villages.with_commas() }
+  "{count} villages in each region"
 }
 
 fn budget_table(available: Cents, fitted: Fit) -> Text {
@@ -208,7 +213,7 @@ fn driver_table(survey: Survey, found: Drivers) -> Text {
     text += "Other targets take {percentage(found.others_share)} of the cost.\n"
   }
 
-  text + "The minimum of two villages in each region takes {percentage(found.minimum_share)}.\n"
+  text + "The minimum of {minimum(survey)} takes {percentage(found.minimum_share)}.\n"
 }
 
 fn percentage(share: F64) -> Text { "{(share * 100.0).to_fixed(1)}%" }

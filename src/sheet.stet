@@ -87,11 +87,13 @@ fn without_thousands(number: Str) -> Text {
   if plain.with_commas() == number and not number.starts_with("0") { plain } else { number }
 }
 
+pub fn read_count(text: Str) -> Count? { Count.of(try without_thousands(text).to_int()) }
+
 pub fn Row.count(self, column: Str, at_least: Count = 1) -> Count {
   wanted = "a whole number from {at_least} to a billion"
-  number = without_thousands(@cell(column)).to_int() else fail @bad_cell(column, wanted)
+  number = read_count(@cell(column)) else fail @bad_cell(column, wanted)
   if number < at_least { fail @bad_cell(column, wanted) }
-  Count.of(number) else fail @bad_cell(column, wanted)
+  number
 }
 
 // Zeros count too, since 180.000 may be meant as thousands.
