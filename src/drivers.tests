@@ -1,6 +1,8 @@
 import ./fixtures {
   all_villages_needed, country, extreme_survey, random_survey, region, sample, survey_of, tiny,
+  with_minimum,
 }
+import ./model
 import ./relaxation { FractionalSample }
 import ./survey { Expectation, Indicator, Sample }
 
@@ -53,7 +55,8 @@ test "the narrowest and the widest limits can be widened" {
 
 test "the shares add up to the whole budget" {
   seed = each(0..30)
-  survey = each(random_survey(seed, tiny), random_survey(seed, country), extreme_survey(seed))
+  plain = each(random_survey(seed, tiny), random_survey(seed, country), extreme_survey(seed))
+  survey = each(plain, with_minimum(plain, seed))
   found = find(survey, allocation.allocate(survey) catch _ { return })
   total = found.largest.sum(driver => driver.share) + found.others_share + found.minimum_share
   expect total.is_near(1.0, 1e-9)
@@ -107,11 +110,34 @@ test "a target that only needs a region's villages isn't charged for its intervi
   expect first.share.is_near(190_400.0 / 204_080.0, 0.01)
 }
 
+// Nets take 97 villages, of which 7 are beyond the minimum, and cost 2,240 with one household each.
+// Water takes 9 more households in every village, which are 17,460.
+test "a target isn't charged for the villages that the minimum pays for" {
+  survey = Survey {
+    regions: [region(1_000_000, 1_000_000_000)],
+    indicators: [
+      Indicator { name: "nets", by_region: [Expectation { rate: 0.5, icc: 1.0 }] },
+      Indicator { name: "water", by_region: [Expectation { rate: 0.5, icc: 0.0 }] },
+    ],
+    targets: [regional(0, 10), Target { ..regional(0, 3.15), indicator: 1 }],
+    z_score: 1.96,
+    min_villages: 90,
+  }
+
+  planned = allocation.allocate(survey)
+  expect planned.plan == [sample(97, 10)]
+  found = find(survey, planned)
+  expect found.largest[0].share.is_near(17_460.0 / 48_500.0, 0.01)
+  expect found.largest.map(driver => driver.target) == survey.targets.reversed()
+}
+
 // This owes nothing to how shares are worked out. The allowance is for the cost of rounding.
 test "dropping a target never saves more than its share" {
   seed = each(0..200)
-  survey = each(random_survey(seed, country), all_villages_needed(seed), extreme_survey(seed))
-  planned = allocation.allocate(survey) catch _ { return }
+  plain = each(random_survey(seed, country), all_villages_needed(seed), extreme_survey(seed))
+  needed = allocation.allocate(plain).plan[0].villages catch _ { return }
+  survey = each(plain, with_minimum(plain, seed), Survey { ..plain, min_villages: needed })
+  planned = allocation.allocate(survey)
   allowance = survey.cost(planned.plan) - planned.lower_bound + planned.lower_bound / 100
   for at, share in costs_by_target(survey, planned) {
     var targets = copy survey.targets
@@ -157,12 +183,10 @@ fn variance_from(survey: Survey, target: Target, at: Size, ideal: FractionalSamp
 }
 
 // By target. If the villages have run out, the variance that no number of interviews would remove
-// only counts for as much as is spent on it.
+// only counts for as much as is spent on it. Nothing counts for what a minimum above two adds.
 fn paid_variances(survey: Survey, at: Size, ideal: FractionalSample, prices: [F64]) -> List<F64> {
   place = survey.regions[at]
   variances = survey.targets.map(target => variance_from(survey, target, at, ideal))
-  if ideal.villages < F64(place.largest_sample().villages) { return variances }
-
   endless = FractionalSample { ..ideal, per_village: 1e30 }
   floors = survey.targets.map(target => variance_from(survey, target, at, endless))
   var wanted = 0.0, spent = relaxation.cost(place, ideal)
@@ -172,8 +196,14 @@ fn paid_variances(survey: Survey, at: Size, ideal: FractionalSample, prices: [F6
   }
 
   spent = max(spent, ideal.villages * F64(place.village_cost.units))
-  if wanted <= spent { return variances }
-  List.filled_by(prices.size, target => variances[target] - floors[target] * (1.0 - spent / wanted))
+  has_room = ideal.villages < F64(place.largest_sample().villages)
+  paid = if has_room or wanted <= spent { 1.0 } else { spent / wanted }
+  added = F64(model.fewest_villages(place, survey.min_villages) - 2)
+  households = ideal.villages * ideal.per_village
+  List.filled_by(prices.size, target => {
+    floors[target] * paid * (ideal.villages - added) / ideal.villages
+      + (variances[target] - floors[target]) * (households - added) / households
+  })
 }
 
 fn share_of(own: F64, others: F64) -> F64 {
@@ -192,7 +222,8 @@ fn model_shares(survey: Survey, plan: [Sample]) -> List<Bracket> {
     most = paid_variances(survey, at, ideal, low_prices)
     lows = List.filled_by(prices.size, target => low_prices[target] * least[target])
     highs = List.filled_by(prices.size, target => high_prices[target] * most[target])
-    beyond_minimum = survey.regions[at].cost(plan[at]) - survey.regions[at].cost(sample(2, 1))
+    fewest = model.fewest_villages(survey.regions[at], survey.min_villages)
+    beyond_minimum = survey.regions[at].cost(plan[at]) - survey.regions[at].cost(sample(fewest, 1))
     part = F64(beyond_minimum) / F64(survey.cost(plan))
     for target in 0..prices.size {
       shares[target].low += part * share_of(lows[target], highs.sum() - highs[target])
@@ -204,9 +235,10 @@ fn model_shares(survey: Survey, plan: [Sample]) -> List<Bracket> {
 }
 
 test "the shares follow the shadow prices, where several indicators pull on the same regions" {
+  min_villages = each(2, 12)
   var contested = 0
   for seed in 0..100 {
-    survey = random_survey(seed, country)
+    survey = Survey { ..random_survey(seed, country), min_villages }
     planned = allocation.allocate(survey) catch _ { continue }
     shares = model_shares(survey, planned.plan) catch _ { continue }
     listed = find(survey, planned).largest

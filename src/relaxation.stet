@@ -4,7 +4,7 @@
 // priced variance is least. Prices then rise for the targets that are missed, and fall for the
 // rest, until they settle. The problem is convex, so they settle at its optimum.
 import ./precision
-import ./survey { Cents, Region, Survey, Target, VillageCount }
+import ./survey { Cents, Region, Sample, Survey, Target, VillageCount, default_min_villages }
 
 const tolerance = 1e-10
 
@@ -116,18 +116,30 @@ fn paid_fraction(region: Region, priced: Curve, sample: FractionalSample) -> F64
   if for_villages <= paid { 1.0 } else { paid / for_villages }
 }
 
+// The villages that a minimum adds to the usual two, and one household in each, are bought whatever
+// the targets are. This leaves out their part of a pull.
+fn Curve.beyond(self, smallest: Sample, sample: FractionalSample) -> Curve {
+  added = F64(smallest.villages - default_min_villages)
+  Curve {
+    between: @between * (1.0 - added / sample.villages),
+    within: @within * (1.0 - added / (sample.villages * sample.per_village)),
+  }
+}
+
 fn pulls_of(
-  regions: [Region],
+  survey: Survey,
   constraints: [Constraint],
   prices: [F64],
   samples: [FractionalSample],
 ) -> List<Pull> {
-  priced = priced_curves(regions.size, constraints, prices)
+  priced = priced_curves(survey.regions.size, constraints, prices)
+  smallest = survey.smallest_plan()
   var pulls = List<Pull>()
   for target, constraint in constraints {
     for (at, curve) in constraint.terms {
-      between = curve.between * paid_fraction(regions[at], priced[at], samples[at])
-      strength = prices[target] * Curve { ..curve, between }.at(samples[at])
+      between = curve.between * paid_fraction(survey.regions[at], priced[at], samples[at])
+      paid = Curve { ..curve, between }.beyond(smallest[at], samples[at])
+      strength = prices[target] * paid.at(samples[at])
       pulls.push(Pull { target, region: at, strength })
     }
   }
@@ -187,7 +199,7 @@ pub fn solve(survey: Survey) -> Relaxation {
     is_settled = imbalance <= tolerance * total and loads.all(load => load <= 1.0 + tolerance)
     round += 1
     if is_settled or round == max_rounds {
-      pulls = pulls_of(survey.regions, constraints, prices, samples)
+      pulls = pulls_of(survey, constraints, prices, samples)
       lower_bound = max(whole_cents(best_dual), survey.cost(survey.smallest_plan()))
       return Relaxation { samples, pulls, lower_bound }
     }
