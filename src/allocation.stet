@@ -1,10 +1,10 @@
 // From a survey to its plan: refuse what can't be met, solve, round, repair, trim and trade.
 import ./draft
 import ./precision
-import ./relaxation
+import ./relaxation { FractionalSample }
 import ./rounding
 import ./spare
-import ./survey { Cents, Sample, Survey, Target, plan_is_within }
+import ./survey { Cents, Sample, Survey, Target, default_min_villages, plan_is_within }
 import ./trade
 
 // The bound and the pulls come from the fractional plan.
@@ -90,11 +90,27 @@ pub fn allocate(survey: Survey) -> Allocation {
   }
 
   ideal = relaxation.solve(survey)
+  var best = search_from(survey, ideal.samples, ideal.lower_bound)
+
+  // A region that's held at a raised minimum can only take coarse steps, so the search gets stuck
+  // more often. It then has a second start, which rounds households per village up.
+  if survey.min_villages > default_min_villages
+      and not trade.is_close(survey.cost(best), ideal.lower_bound) {
+    other = search_from(survey, ideal.samples.map(rounding.in_fewer_villages), ideal.lower_bound)
+    if survey.cost(other) < survey.cost(best) { best = other }
+  }
+
+  plan = spare.remove(survey, best)
+  Allocation { plan, lower_bound: ideal.lower_bound, pulls: ideal.pulls }
+}
+
+fn search_from(survey: Survey, start: [FractionalSample], lower_bound: Cents) -> List<Sample> {
+  proved require precision.meets_all(survey, survey.largest_plan())
+  claim survey.allows(result) and precision.meets_all(survey, result)
+
   rounded = List.filled_by(
     survey.regions.size,
-    at => rounding.round(survey.regions[at], survey.min_villages, ideal.samples[at]),
+    at => rounding.round(survey.regions[at], survey.min_villages, start[at]),
   )
-  trimmed = draft.trim(survey, draft.repair(survey, rounded))
-  plan = spare.remove(survey, trade.improve(survey, trimmed, ideal.lower_bound))
-  Allocation { plan, lower_bound: ideal.lower_bound, pulls: ideal.pulls }
+  trade.improve(survey, draft.trim(survey, draft.repair(survey, rounded)), lower_bound)
 }

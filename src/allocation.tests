@@ -131,7 +131,8 @@ test "in a single region of a real size, no sample that's 1% cheaper meets the t
 }
 
 test "when a region is short of villages, no plan that's 2% cheaper meets the targets" {
-  survey = short_of_villages(each(0..200))
+  seed = each(0..200)
+  survey = each(short_of_villages(seed), with_minimum(short_of_villages(seed), seed))
   cheapest = model.cheapest(survey) else panic("the limit can be met")
   expect survey.cost(allocate(survey).plan) * 100 <= cheapest * 102
 }

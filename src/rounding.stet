@@ -39,6 +39,12 @@ pub fn round(region: Region, min_villages: VillageCount, ideal: FractionalSample
   )
 }
 
+// As many households in all, with the number in each village rounded up.
+pub fn in_fewer_villages(ideal: FractionalSample) -> FractionalSample {
+  per_village = ideal.per_village.ceil()
+  FractionalSample { villages: ideal.villages * ideal.per_village / per_village, per_village }
+}
+
 // Samples that cost a little more or less, including those that trade villages for households.
 pub fn neighbors(region: Region, min_villages: VillageCount, sample: Sample) -> List<Sample> {
   claim every neighbor in result {

@@ -8,6 +8,8 @@ import ./survey { Cents, Sample, Survey }
 // Each try trims the whole plan, so only the costliest steps get one.
 const max_tries = 12
 
+pub fn is_close(cost: Cents, lower_bound: Cents) -> Bool { cost * 100 <= lower_bound * 101 }
+
 // Stops within 1% of the lower bound, or when no step saves a thousandth of the cost.
 pub fn improve(survey: Survey, plan: [Sample], lower_bound: Cents) -> List<Sample> {
   proved require survey.allows(plan), precision.meets_all(survey, plan)
@@ -15,7 +17,7 @@ pub fn improve(survey: Survey, plan: [Sample], lower_bound: Cents) -> List<Sampl
   claim survey.cost(result) <= survey.cost(plan)
 
   var best = copy plan
-  while survey.cost(best) * 100 > lower_bound * 101 {
+  while not is_close(survey.cost(best), lower_bound) {
     best = cheaper_after_step(survey, best) else break
   }
 
