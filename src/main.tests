@@ -1,7 +1,9 @@
 // These tests run the real main on a simulated machine.
 import tasks
 import server/scenarios { CommandResult, run_command, start_command, write_file }
-import ./fixtures { country, extreme_survey, random_survey, sample, tiny, with_firm_targets }
+import ./fixtures {
+  country, extreme_survey, random_survey, sample, tiny, with_firm_targets, with_minimum,
+}
 import ./model
 import ./printed { hundredths, rows_under }
 import ./survey { Amount, Area, Percent, Region, Sample, Target }
@@ -584,6 +586,31 @@ test "a minimum in the thousands is printed with commas" with scenarios {
   })
 }
 
+test "a region that can't have the minimum gets all that it may, and is named" with scenarios {
+  regions = """
+    region,villages,households,village_cost,household_cost,nonresponse,max_villages
+    Acholi,20,2400,400000,20000,10%,
+    Karamoja,2200,240000,900000,25000,10%,12
+    """
+  stderr = """
+    Note: these regions get fewer than 21 villages, since no more exist or are allowed.
+    Region    Villages
+    Acholi          20
+    Karamoja        12
+
+    """
+  with_tool(() => {
+    run = run_for_nets("--min-villages 21", regions: regions)
+    expect run.exit_code == 0 and run.stderr == stderr
+    expect rows_under(run.stdout, "Sample sizes").map(row => row[1]) == ["20", "12", "32"]
+    expect run_for_nets("--min-villages 12", regions: regions).stderr == ""
+
+    // That's 20 villages at 420,000 and 12 at 925,000.
+    refusal = run_for_nets("--min-villages 21 --budget 1", regions: regions)
+    expect refusal.exit_code == 1 and refusal.stderr.ends_with(" needs 19,500,000.\n")
+  })
+}
+
 test "the help shows --min-villages" with scenarios {
   with_tool(() => {
     expect run_command("--help").stdout.contains("--min-villages N")
@@ -592,7 +619,7 @@ test "the help shows --min-villages" with scenarios {
 
 // The rest of these tests write generated surveys to files, and audit what's printed for them.
 
-type Kind = tiny | country | extreme
+type Kind = tiny | country | extreme | country_with_minimum | extreme_with_minimum
 
 // Names are made distinct, and rates are rounded, as the files need.
 fn generated(kind: Kind, seed: Int) -> Survey {
@@ -600,6 +627,8 @@ fn generated(kind: Kind, seed: Int) -> Survey {
     :tiny => random_survey(seed, tiny)
     :country => random_survey(seed, country)
     :extreme => extreme_survey(seed)
+    :country_with_minimum => with_minimum(random_survey(seed, country), seed)
+    :extreme_with_minimum => with_minimum(extreme_survey(seed), seed)
   }
 
   var regions = copy survey.regions, indicators = copy survey.indicators
@@ -609,7 +638,7 @@ fn generated(kind: Kind, seed: Int) -> Survey {
     for edit expected in indicator.by_region { expected.rate = expected.rate.round_to(4) }
   }
 
-  Survey { regions, indicators, targets: survey.targets, z_score: 1.959963984540054 }
+  Survey { ..survey, regions, indicators, z_score: 1.959963984540054 }
 }
 
 fn cell(cap: Int?) -> Text {
@@ -647,7 +676,8 @@ fn run_on(survey: Survey, options: Str = "") -> CommandResult {
   write_file("regions", regions)
   write_file("rates", rates)
   write_file("targets", targets)
-  run_command("{arguments} {options}")
+  minimum: Text = if survey.min_villages > 2 { "--min-villages {survey.min_villages}" } else { "" }
+  run_command("{arguments} {options} {minimum}")
 }
 
 // Checks the sample sizes against what exists, and returns them.
@@ -657,6 +687,7 @@ fn audit_samples(survey: Survey, report: Str) -> List<Sample> {
   for at, region in survey.regions {
     (n, m) = (printed.count(rows[at][1]), printed.count(rows[at][2]))
     expect 2 <= n <= min(region.villages, region.max_villages else n)
+    expect n >= model.fewest_villages(region, survey.min_villages)
     expect 1 <= m <= min(region.households / region.villages, region.max_per_village else m)
 
     responses = n * m - (n * m * region.nonresponse.units).ceil_div(10_000)
@@ -876,7 +907,8 @@ test "a report with a budget adds up, and is the one that its limits get without
           refusals += 1
         }
 
-        expect run.exit_code == 0 and run.stderr == ""
+        is_short = survey.largest_plan().any(largest => largest.villages < survey.min_villages)
+        expect run.exit_code == 0 and run.stderr == if is_short { plain.stderr } else { "" }
         [stated, spent, left, scale] = rows_under(run.stdout, "Budget")[0].map(hundredths)
           else panic("the budget has four figures")
         expect stated == available and spent + left == available and left >= 0

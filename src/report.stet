@@ -63,6 +63,20 @@ pub fn shortfall(survey: Survey, too_small: TooSmall) -> Text {
     + "needs {money(survey, too_small.needed)}."
 }
 
+// The report speaks of the minimum in each region, so this names any that can't have it.
+pub fn short_regions(survey: Survey) -> Text? {
+  var rows: List<List<Text>> = [["Region", "Villages"]]
+  for at, sample in survey.smallest_plan() {
+    if sample.villages < survey.min_villages {
+      rows.push([survey.regions[at].name, sample.villages.with_commas()])
+    }
+  }
+
+  if rows.size == 1 { return none }
+  "Note: these regions get fewer than {survey.min_villages.with_commas()} villages, "
+    + "since no more exist or are allowed.\n{lay_out(rows, name_columns: 1).trim_end()}"
+}
+
 fn minimum(survey: Survey) -> Text {
   count: Text = if survey.min_villages == 2 { "two" } else { survey.min_villages.with_commas() }
   "{count} villages in each region"
