@@ -76,14 +76,14 @@ def run(*options):
     ]
 
 
-def audit(sections, limits):
+def audit(sections, limits, min_villages=2):
     """Checks a report against these limits, and returns its total cost."""
     sizes, costs, margins, drivers = sections
     plan = {row[0]: (int(row[1]), int(row[2])) for row in sizes[:-1]}
     assert list(plan) == list(regions)
     for (name, region), row in zip(regions.items(), costs):
         n, m = plan[name]
-        assert 2 <= n <= region.villages and 1 <= m <= region.households / region.villages, name
+        assert min_villages <= n <= region.villages and 1 <= m <= region.households / region.villages, name
         travel, interviews = n * region.village_cost, n * m * region.household_cost
         assert row == [name, str(travel), str(interviews), str(travel + interviews)], row
     assert costs[-2] == ["Total", *(str(sum(int(row[c]) for row in costs[:-2])) for c in (1, 2, 3))]
@@ -101,6 +101,9 @@ def audit(sections, limits):
 
 
 cost = audit(run(), limits)
+
+# Most districts need fewer than 25 villages.
+assert audit(run("--min-villages", "25"), limits, min_villages=25) > cost
 
 # Nine tenths of that cost widens the regional limits, and leaves the firm national ones.
 budget = cost * 9 // 10
