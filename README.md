@@ -36,6 +36,19 @@ Margins are at 95% confidence, unless you add an option such as `--confidence 90
 
 If even the largest allowed sample misses a target, there's no plan. Each such target is named on standard error, with the best margin that's possible, and the exit code is 1. Add `--confidence 99.9` to the example to see that. Bad input exits with 2, and a report that couldn't be written with 3. A reader that goes away, as `head` does, gives 141, and `--help` gives 101 if it can't be written.
 
+## Asking for more villages
+Every region gets at least two villages, with or without a target. A margin from so few can't be trusted, so `--min-villages N` raises that to any count up to a billion. The whole plan is worked out with that minimum, so the added villages may save interviews, there or elsewhere. With `--min-villages 50`, the example gives:
+
+    Region    Villages  Per village  Households  Expected responses
+    Kampala         50            5         250                 205
+    Central         79            8         632                 575
+    ...
+    The minimum of 50 villages in each region takes 66.0%.
+
+A region that has fewer than N villages, or a lower `max_villages`, gets all that it may, and that counts as its minimum. A note on standard error names each one, as it does Karamoja here, with its cap of 45.
+
+The "at most" figure and "Would save" compare only with plans that keep the minimum, and a budget never lowers it.
+
 ## Fitting a fixed budget
 `--budget AMOUNT` finds the precision that the money buys. Write the amount like a price, above 0 and up to a trillion. With `--budget 150,000,000`, the example gives:
 
@@ -80,31 +93,32 @@ A region has N villages and H households. A plan visits n villages and approache
 
 That's the usual design effect, corrected for a finite population. The last term is there because some villages give more responses than others, by chance, and some may give none. The national variance adds up the regions', each times the square of its share of households. A margin is z times the square root, rounded up to 0.01. NOTES.md lists what this assumes.
 
-The command solves for the cheapest plan in fractions, rounds it, repairs any target that rounding broke, and trims what's spare. If that may be over 1% above the cheapest, it also tries paying for one more village, or household per village, in a region with cuts in the others. The result may not be the very cheapest, so the report says how far above that it can be. That figure compares it with the plan in fractions, so it can be large even for the cheapest plan, as when villages run out at one or two households each.
+The command solves for the cheapest plan in fractions, rounds it, repairs any target that rounding broke, and trims what's spare. If that may be over 1% above the cheapest, it also tries paying for one more village, or household per village, in a region with cuts in the others. With a minimum above two, a plan that may still be that far above gets a second search, from households per village rounded up. The result may not be the very cheapest, so the report says how far above that it can be. That figure compares it with the plan in fractions, so it can be large even for the cheapest plan, as when villages run out at one or two households each.
 
 Up to ten targets are listed as driving the budget:
-- **Share of cost** splits each region's cost, beyond two villages of one household each, among the targets that hold its sample up, by their shadow prices. Where the villages have run out, a target's need for more of them counts only for what's spent on it.
+- **Share of cost** splits each region's cost, beyond the minimum of villages at one household each, among the targets that hold its sample up, by their shadow prices. Where the villages have run out, a target's need for more of them counts only for what's spent on it. The villages that `--min-villages` adds count for no target.
 - **Would save** comes from planning again with that one limit a tenth wider. It's small or zero if another target then takes over, and savings don't add up.
 
 146 regions with 10 indicators take about 3 seconds. Time grows with the square of the regions or faster, so 500 can take two minutes, and thousands aren't practical.
 
-With `--budget`, 146 regions with 10 indicators took 2 to 8 seconds for budgets from half of the plan's cost upward, and up to 30 seconds for smaller ones. 300 regions took up to two minutes.
+With `--budget`, 146 regions with 10 indicators took 2 to 8 seconds for budgets from half of the plan's cost upward, and up to a minute for smaller ones. 300 regions took up to two minutes. A small budget with a minimum just above two can take twice as long, because of the second search.
 
 ## What's proved, and what's tested
 These are proved, for every run that finishes. Each margin here is by the program's own variance formula, in floating point.
 - Every region gets whole numbers, at least two villages, and no more villages or households than exist or than its caps allow.
+- With or without a budget, a region gets fewer villages than `--min-villages` only if it gets all that exist or that its cap allows.
 - The final plan meets every target, at its scaled limit if there's a budget, by that formula applied to its whole numbers.
 - A target is met exactly when its margin, rounded up for printing, is within its limit.
 - Apart from a budget that's too small, a survey is refused exactly when the largest allowed sample misses a target, and the refusal holds exactly the targets that it misses. No other allowed plan meets any of those.
 - A target is refused exactly when its limit is below its best possible margin.
 - The total cost is exactly the sum of the plan's villages and households at their prices.
-- Nothing is spare. Take away villages, or households per village, in any regions, and a target is missed. A plan that has less of one thing and more of another may still be cheaper.
+- Nothing is spare. Take away villages beyond the minimum, or households per village, in any regions, and a target is missed. A plan that has less of one thing and more of another may still be cheaper.
 - The "at most … above" figure is true if the solver's lower bound is, and is the least that the bound supports. The bound itself is only tested.
 - A plan never costs more than the budget, and meets each firm target as it was written.
 - If the plan without a budget is affordable, the budget isn't refused and no limit is widened.
 - Each limit is scaled as described above, and the plan is the one that those limits get without a budget. The scale is 100% if every target is firm. Otherwise it's 1%, or the next one down doesn't fit.
 - A budget is refused exactly when it's below the cheaper of the two plans described above, and the refusal holds that plan's cost.
-- Apart from `--help`, exit code 0 means that the whole report for that plan was written, and nothing else. The plan and the report are given the confidence, and any budget, that were asked for. Turning the confidence into z is only tested.
+- Apart from `--help`, exit code 0 means that the whole report for that plan was written, and nothing else. The plan and the report are given the confidence, the minimum and any budget that were asked for. Turning the confidence into z is only tested.
 - A refusal is sent to standard error, exits with 1, and writes nothing to standard output.
 
 The proofs start from the survey as it was read, and stop at the numbers, before they're put into tables. These are only tested:
@@ -113,6 +127,7 @@ The proofs start from the survey as it was read, and stop at the numbers, before
 - The targets that drive the budget. Shares are compared with shadow prices that are measured by moving each limit, and printed savings with a second run at the wider limit. Dropping a target must save no more than its share.
 - Reading the files and printing the report. Surveys are generated, up to the largest counts and prices, and their printed sizes, costs and margins are recomputed from the input. Printed best possible margins are tried as limits. test/large.py audits a report and a refusal for 146 regions.
 - Reading `--budget` and `firm`, and printing the Budget section and `Asked`, including that Spent and Left add up. Generated reports are compared with a second run at their limits, with no budget, and test/large.py audits one for 146 regions.
+- Reading `--min-villages`, printing it, and the note on regions that can't have it. The tests above of costs, bounds, shares, savings and reports are also run with a minimum.
 - That more money never gives a wider scale.
 - Exit codes 2 and 3. test/run.sh gives the built program output that's closed, full or cut short.
 - That a run finishes, and doesn't crash.
