@@ -45,7 +45,7 @@ Every region gets at least two villages, with or without a target. A margin from
     ...
     The minimum of 50 villages in each region takes 66.0%.
 
-A region that has fewer than N villages, or a lower `max_villages`, gets all that it may, and that counts as its minimum. A note on standard error names each one, as it does Karamoja here, with its cap of 45.
+A region that has fewer than N villages, or a lower `max_villages`, gets all that it may, and that counts as its minimum. A note on standard error names each one, as it does Karamoja here, with its cap of 45. The same note follows the refusal of a budget.
 
 The "at most" figure and "Would save" compare only with plans that keep the minimum, and a budget never lowers it.
 

@@ -151,6 +151,7 @@ fn main() -> u8 {
     available = i128(given.amount.units)
     fitted = budget.fit(survey, found, available) catch too_small {
       io.print_error(report.shortfall(survey, too_small))
+      if report.short_regions(survey) is some(note) { io.print_error(note) }
       return refused
     }
 

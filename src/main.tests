@@ -606,8 +606,10 @@ test "a region that can't have the minimum gets all that it may, and is named" w
     expect run_for_nets("--min-villages 12", regions: regions).stderr == ""
 
     // That's 20 villages at 420,000 and 12 at 925,000.
-    refusal = run_for_nets("--min-villages 21 --budget 1", regions: regions)
-    expect refusal.exit_code == 1 and refusal.stderr.ends_with(" needs 19,500,000.\n")
+    refusal = "Refused: the budget is too small. "
+      + "A plan with the firm targets and 21 villages in each region needs 19,500,000.\n"
+    expect run_for_nets("--min-villages 21 --budget 1", regions: regions)
+      == CommandResult { exit_code: 1, stderr: refusal + stderr }
   })
 }
 
@@ -899,7 +901,10 @@ test "a report with a budget adds up, and is the one that its limits get without
       for offered in [cost / 2, cost, 2 * cost] {
         var available = offered, run = run_within(survey, offered)
         if run.exit_code == 1 {
-          needed = run.stderr.words().last() else panic("a refusal has a message")
+          (refusal, note) = run.stderr.cut('\n')
+          expect note == plain.stderr
+
+          needed = refusal.words().last() else panic("a refusal has a message")
           available = hundredths(needed.trim_suffix("."))
           expect run.stdout == "" and offered < available <= cost
           expect run_within(survey, available - 1) == run

@@ -63,7 +63,7 @@ pub fn shortfall(survey: Survey, too_small: TooSmall) -> Text {
     + "needs {money(survey, too_small.needed)}."
 }
 
-// The report speaks of the minimum in each region, so this names any that can't have it.
+// A report and a shortfall speak of the minimum in each region. This names any that can't have it.
 pub fn short_regions(survey: Survey) -> Text? {
   var rows: List<List<Text>> = [["Region", "Villages"]]
   for at, sample in survey.smallest_plan() {
