@@ -104,27 +104,36 @@ Up to ten targets are listed as driving the budget:
 With `--budget`, 146 regions with 10 indicators took 2 to 8 seconds for budgets from half of the plan's cost upward, and up to a minute for smaller ones. 300 regions took up to two minutes. A small budget with a minimum just above two can take twice as long, because of the second search.
 
 ## What's proved, and what's tested
-These are proved, for every run that finishes. Each margin here is by the program's own variance formula, in floating point.
-- Every region gets whole numbers, at least two villages, and no more villages or households than exist or than its caps allow.
-- With or without a budget, a region gets fewer villages than `--min-villages` only if it gets all that exist or that its cap allows.
-- The final plan meets every target, at its scaled limit if there's a budget, by that formula applied to its whole numbers.
-- A target is met exactly when its margin, rounded up for printing, is within its limit.
-- Apart from a budget that's too small, a survey is refused exactly when the largest allowed sample misses a target, and the refusal holds exactly the targets that it misses. No other allowed plan meets any of those.
-- A target is refused exactly when its limit is below its best possible margin.
+The rules below are proved, for every run that finishes. The proofs start from the files and options as they were read, and stop at the numbers, before they're put into tables. Each margin here is by the program's own variance formula, in floating point.
+
+Every plan, with or without a budget:
+- Each region gets whole numbers, at least two villages, and no more villages or households than exist or than its caps allow.
+- A region gets fewer villages than `--min-villages` only if it gets all that exist or that its cap allows.
+- The plan's whole numbers meet every target, at its scaled limit if there's a budget. A target is met exactly when its margin, rounded up for printing, is within its limit.
+- Nothing is spare. Take away villages beyond the minimum, or households per village, in any regions, and one of those limits is missed. A plan that has less of one thing and more of another may still be cheaper.
 - The total cost is exactly the sum of the plan's villages and households at their prices.
-- Nothing is spare. Take away villages beyond the minimum, or households per village, in any regions, and a target is missed. A plan that has less of one thing and more of another may still be cheaper.
-- The "at most … above" figure is true if the solver's lower bound is, and is the least that the bound supports. The bound itself is only tested.
-- A plan never costs more than the budget, and meets each firm target as it was written.
+- The "at most … above" figure is worked out correctly from the lower bound, a cost that no plan should be able to beat. The bound itself is only tested.
+
+Targets that are out of reach:
+- A target is refused exactly when the largest allowed sample misses it, which is when its limit is below its best possible margin. No other allowed plan meets it either.
+- The refusal lists all such targets, and no others. A survey with none gets a plan, unless its budget is too small.
+
+With a budget:
+- The plan never costs more than the budget, and meets each firm target as it was written.
 - If the plan without a budget is affordable, the budget isn't refused and no limit is widened.
-- Each limit is scaled as described above, and the plan is the one that those limits get without a budget. The scale is 100% if every target is firm. Otherwise it's 1%, or the next one down doesn't fit.
-- A budget is refused exactly when it's below the cheaper of the two plans described above, and the refusal holds that plan's cost.
-- Apart from `--help`, exit code 0 means that the whole report for that plan was written, and nothing else. The plan and the report are given the confidence, the minimum and any budget that were asked for. Turning the confidence into z is only tested.
+- Each limit is scaled as "Fitting a fixed budget" says, and the plan is the one that those limits get without a budget. The scale is 100% if every target is firm. Otherwise it's 1%, or the plan at one percentage point less costs too much.
+- A budget is refused exactly when it covers neither the plan as you asked for it nor the one with every limit that isn't firm at ±99.99. The refusal gives the lower of those two costs.
+
+What's printed:
+- Apart from `--help`, exit code 0 means that standard output got the plan's whole report, and nothing else.
+- The plan and the report use the confidence, the minimum and the budget that were read.
 - A refusal is sent to standard error, exits with 1, and writes nothing to standard output.
 
-The proofs start from the survey as it was read, and stop at the numbers, before they're put into tables. These are only tested:
+These are only tested:
 - The variance formula itself, against textbook values, simulated surveys with and without nonresponse, and two other forms of it. No responses may count for more than as many from separate villages.
+- Reading `--confidence`, and turning it into z.
 - That the plan is inexpensive, and that the lower bound is true. Tiny surveys are compared with every possible plan, and single regions of a real size, or pairs in which one runs out of villages, with their cheapest. The bound and its printed figure are also tried at prices from a cent to a trillion.
-- The targets that drive the budget. Shares are compared with shadow prices that are measured by moving each limit, and printed savings with a second run at the wider limit. Dropping a target must save no more than its share.
+- The targets that drive the budget. Shares are compared with shadow prices that are measured by moving each limit, and printed savings with a second run at the wider limit. Dropping a target must save no more than its share, but that's tested only on plans in fractions, with an allowance for rounding. In whole numbers it can save more, and a target that matters can be left off the list (see REVIEWS.md).
 - Reading the files and printing the report. Surveys are generated, up to the largest counts and prices, and their printed sizes, costs and margins are recomputed from the input. Printed best possible margins are tried as limits. test/large.py audits a report and a refusal for 146 regions.
 - Reading `--budget` and `firm`, and printing the Budget section and `Asked`, including that Spent and Left add up. Generated reports are compared with a second run at their limits, with no budget, and test/large.py audits one for 146 regions.
 - Reading `--min-villages`, printing it, and the note on regions that can't have it. The tests above of costs, bounds, shares, savings and reports are also run with a minimum.
