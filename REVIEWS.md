@@ -1,5 +1,45 @@
 # Reviews
 
+## 2027-01-08, second review, at c32a6cf
+No new bug was found. The code hasn't changed since the first review, below, so its bug and its four questions still stand.
+
+### For the owner to decide
+Each of these was seen, and follows README.md or NOTES.md, but could mislead a user.
+1. **Should a `*` row count as one target in "Targets that drive the budget"?** It counts as one for each region, so with many regions the ten lines can miss the indicator that matters most. With no options:
+
+       regions.csv   region,villages,households,village_cost,household_cost,nonresponse
+                     D1,500,75000,900000,20000,10%      and the same up to D10
+                     D11,500,75000,200000,20000,10%     and the same up to D146
+
+       rates.csv     indicator,region,rate,icc
+                     nets,*,50%,0.05
+                     water,*,75%,0.3
+
+       targets.csv   indicator,region,margin
+                     nets,*,7%
+                     water,*,10%
+
+   The plan costs 1,910,680,000. All ten lines are water, at 1.3% each, and nets is hidden in "Other targets take 83.3% of the cost". Yet widening the nets row by a tenth saves 224,120,000, and the water row only 35,000,000.
+2. **Should the report or README.md say how to draw the villages?** Where villages differ in size, the margins hold if each is drawn in proportion to its size, and nothing says so. The example prints ±6.06 for clean water in Central, from 81 villages of 7 households. Simulated surveys gave these 95% margins, from 10,000 runs each:
+
+   | Standard deviation of village size | Drawn in proportion to size | Drawn with equal chances, then weighted by size |
+   |-|-|-|
+   | none | ±6.15 | ±6.11 |
+   | 60% of the mean | ±5.93 | ±7.06 |
+   | 100% of the mean | ±5.92 | ±8.27 |
+
+   NOTES.md advises giving the smallest village as `max_per_village`. That doesn't help here, since every village has more than 7 households.
+3. **Should a blank `firm` in a region's own row undo a firm `*` row?** With the example's regions and rates, the targets `clean water,*,10%,yes` and `clean water,Karamoja,12%,` and `--budget 90,000,000`, Karamoja takes the whole cut, and gets a limit of ±15.00. The report does show that beside the limit that was asked for.
+
+### What was tried
+- **The cheapest plan for 3 to 15 regions.** Of 20,000 surveys with one national target, most with regional ones too, the 1,000 with the largest "at most" figure were solved exactly by a separate script. Two were over 1% above the cheapest, by 1.4% at worst. The figure was always true, but can be loose: it said 33.79% for a plan within 0.1%.
+- **The same survey written another way.** 4,000 surveys of 3 to 12 regions were run again with their rows shuffled, an indicator given twice, and prices in another unit. The cost moved by 0.35% at most. A higher minimum, an added cap or tighter limits never saved over 0.3%. The printed shares added up to 100%, to within rounding.
+- **Shares and savings with national targets and minimums.** Each target of 8,000 surveys of up to 6 regions was widened, and dropped where there was another. All 18,655 printed savings were exact. The first review's bug came up just once at over 1% of the cost (1.6%).
+- **The ticket's rule that a minimum of 2 changes nothing.** 5,000 surveys, with budgets, firm targets, refusals and six confidence levels, gave the same output and exit code as a build of f323e0c, from before the option.
+- **Time for other shapes.** 320 runs, from 15 regions with up to 100 indicators to 300 regions with up to 3, half of them with a budget of up to 100 times the plan's cost. The slowest took 34 seconds.
+- **Files cut short.** The example's files were cut at each of their 815 bytes, with no crash. A cut that leaves valid rows is planned without warning, as when an icc of 0.30 becomes 0, but nothing in a CSV file could show it. Swapped files, and a report given as input, are refused.
+- **Numbers and streams.** Exponents, huge values, `nan` and `-0` were read as meant or refused. If `--budget` is given twice, the last counts. A full or closed standard error doesn't change the exit code.
+
 ## 2027-01-08, at 29de011
 One bug was found, in the list of targets that drive the budget. None was found in a plan, a cost or a margin.
 
