@@ -619,6 +619,46 @@ test "the help shows --min-villages" with scenarios {
   })
 }
 
+// The cases of the ticket on reports that mislead without warning.
+
+const regions_header = "region,villages,households,village_cost,household_cost,nonresponse"
+
+fn run_with_files(
+  regions: Str = uncapped_regions,
+  rates: Str = "indicator,region,rate,icc\nnets,*,60%,0.10\n",
+  targets: Str = targets_file,
+  options: Str = "",
+) -> CommandResult {
+  write_file("regions", regions)
+  write_file("rates", rates)
+  write_file("targets", targets)
+  run_command("{arguments} {options}")
+}
+
+fn line_break_in(file: Str, line: Int) -> CommandResult {
+  stderr = "allocate: {file}: line {line}: a quote isn't closed on this line, "
+    + "and a cell can't hold a line break. A ditto mark (\") counts as a quote\n"
+  CommandResult { exit_code: 2, stderr }
+}
+
+test "ditto marks are refused in each file, at the row of the first" with scenarios {
+  regions = """
+    {regions_header},notes
+    Acholi,3000,360000,400000,20000,10%,census
+    Lango,2800,340000,450000,20000,10%,"
+    Karamoja,2200,240000,900000,25000,10%,"
+
+    """
+  rates = "indicator,region,rate,icc,notes\nnets,*,60%,0.10,\"\nnets,Karamoja,40%,0.2,\"\n"
+  targets = "indicator,region,notes,margin\r\nnets,national,donor,5%\r\n"
+    + "nets,Acholi,\",4%\r\nnets,Karamoja,\",8%\r\n"
+  with_tool(() => {
+    expect run_with_files(regions) == line_break_in("regions", 3)
+    expect run_with_files(rates: rates) == line_break_in("rates", 2)
+    expect run_with_files(targets: targets) == line_break_in("targets", 3)
+  })
+}
+
 // The rest of these tests write generated surveys to files, and audit what's printed for them.
 
 type Kind = tiny | country | extreme | country_with_minimum | extreme_with_minimum
