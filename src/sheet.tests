@@ -78,3 +78,45 @@ test "a file is accepted exactly when each value is in a column that's read, or 
   mistake = mistake_in("{header.join(",")}{padding}\n{cells.join(",")}{padding}\n")
   expect (mistake == "none") == (name is "cap" | "notes" or value is not "7" | "x")
 }
+
+table Typed | text: Str    | stays_on_line: Bool {
+  blank     | ""           | true
+  plain     | "census"     | true
+  quoted    | `"a, ""b"""` | true
+  ditto     | `"`          | false
+  unclosed  | `"census`    | false
+  wrapped   | "\"a\nb\""   | false
+  only_lf   | "\"\n\""     | false
+  only_crlf | "\"\r\n\""   | false
+  only_cr   | "\"\r\""     | false
+}
+
+type Column = Int where 0 <= it < 3
+
+// A row with that in one column. Unless it's a spacer, the others have values.
+data TypedRow { cell: Typed, column: Column, is_spacer: Bool }
+
+test "each line that was typed is a row, or the first row to leave its line is refused" (
+  typed: List<TypedRow>,
+) {
+  ending = each("\n", "\r\n")
+  var lines: List<Text> = ["a,notes,b", "1,,2"], row_lines: List<Int> = [2]
+  for row in typed {
+    var cells = List.filled(3, Text(if row.is_spacer { "" } else { "7" }))
+    cells[row.column] = row.cell.text
+    lines.push(cells.join(","))
+    if not row.is_spacer or row.cell is not :blank { row_lines.push(lines.size) }
+  }
+
+  text = lines.join(ending) + each("", ending)
+  if typed.find_where(row => not row.cell.stays_on_line) is some(at) {
+    expect mistake_in(text).starts_with("line {at + 3}: a quote isn't closed")
+  } else {
+    expect rows(text, ["a", "b"]).map(row => row.line) == row_lines
+  }
+}
+
+test "a line break in the header is refused at its line" {
+  name = each("notes\n", "\r\n", "notes\r", "notes\n1,2,")
+  expect mistake_in("\na,b,\"{name}\"\n1,2,\n").starts_with("line 2: a quote isn't closed")
+}
