@@ -12,10 +12,12 @@
 6. Beyond the minimum, we don't pay for a village or an interview that the limits in the report don't need.
 7. The plan never costs more than our budget, and Spent and Left add up to it exactly.
 8. If the plan without a budget is one that we can afford, we're never refused, and no limit is widened.
+9. No row of ours disappears into another row's cell.
 
 ## Other rules that a user would notice
 - Names of columns, regions and indicators are matched without regard to case or surrounding spaces. No region may be named `*` or `national`.
 - An unknown column is refused, apart from `notes`. So is a value in a column with no name, a second row for the same region, or for the same indicator and region, and a file with no rows.
+- A line break in a cell is a line feed or a carriage return. It's refused in the header and in an otherwise blank row too, and before any other mistake in that file.
 - A region with fewer than two villages, or fewer households than villages, is refused as bad input.
 - A rate of 0% or 100% is refused, since any sample would seem to measure it exactly. So are 100% nonresponse, a margin of 0% or 100%, and a household cost of 0. Travel may be free.
 - Counts go up to a billion and prices up to a trillion, and both may have commas between thousands. Prices and percentages have at most two decimals. A percentage may have zeros after those, but a price such as 180.000 is refused, since its point may mark thousands.

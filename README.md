@@ -86,6 +86,8 @@ There are three CSV files. Write each percentage with its % sign.
 
 In rates and targets, the region `*` stands for each region that has no row of its own for that indicator.
 
+Each file may also have a `notes` column, which is ignored. A note has to stay on one line: any cell that holds a line break is refused, since two ditto marks (`"`) would otherwise make one cell of the rows between them. Quoted cells on one line work as usual.
+
 ## Method
 A region has N villages and H households. A plan visits n villages and approaches m households in each, of which a fraction r respond. For an expected rate p,
 

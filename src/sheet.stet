@@ -15,9 +15,24 @@ pub type Row { line: Int, cells: Map<Text, Text> }
 
 // An unknown column is a mistake, since it may be an optional one that's misspelled.
 pub fn rows(text: Str, required: [Str], optional: [Str] = []) -> List<Row> {
+  if text.lines().find_where(breaks_a_cell) is some(at) {
+    fail Mistake {
+      line: at + 1,
+      message: "a quote isn't closed on this line, and a cell can't hold a line break. "
+        + "A ditto mark (\") counts as a quote",
+    }
+  }
+
   read_rows(text, required, optional) catch csv.ParseError(e) {
     fail Mistake { line: e.line, message: "{e.kind.message()}" }
   }
+}
+
+// CSV lets a quoted cell run on, and take in the rows below it. The line is read by itself, so that
+// it's the one that's named, whatever follows. Its other mistakes are left to `read_rows`.
+fn breaks_a_cell(line: Str) -> Bool {
+  _ = csv.rows(line, ',') catch e { return e.kind is :unclosed_quote }
+  line.has('\r')
 }
 
 fn read_rows(text: Str, required: [Str], optional: [Str]) -> List<Row> {

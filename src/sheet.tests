@@ -16,7 +16,9 @@ test "a file of the wrong shape is refused" {
   expect mistake_in("a\n1\n") == "there's no b column. The header needs a,b"
   expect mistake_in("a,b,cpa\n1,2,3\n") == `the column "cpa" is unknown`
   expect mistake_in("a,b\n") == "there are no rows under the header"
-  expect mistake_in("a,b\n1,\"2\n") == "line 2: a quote isn't closed"
+  expect mistake_in("a,b\n1,\"2\n")
+    == "line 2: a quote isn't closed on this line, "
+      + `and a cell can't hold a line break. A ditto mark (") counts as a quote`
   expect mistake_in("a,b\n1,2\n1,200,3\n").starts_with("line 3: ")
   expect mistake_in("a,b,A\n1,2,3\n").starts_with("line 1: ")
 }
