@@ -659,6 +659,49 @@ test "ditto marks are refused in each file, at the row of the first" with scenar
   })
 }
 
+test "a row of totals is refused" with scenarios {
+  (row, name) = each(
+    ("Total,5200,600000,1300000,45000,10%", "Total"),
+    (" GRAND TOTAL ,5200,600000,650000,22500,10%", "GRAND TOTAL"),
+  )
+  stderr = "allocate: regions: line 4: a region can't be named {name}. Remove any row of totals\n"
+  targets = "indicator,region,margin\nnets,national,5%\n"
+  with_tool(() => {
+    expect run_with_files("{uncapped_regions}\n{row}\n", targets: targets)
+      == CommandResult { exit_code: 2, stderr }
+  })
+}
+
+test "a region may have Total in its name, and quoted cells on one line" with scenarios {
+  row = `Total Hills,3000,"360,000",400000,20000,10%,"census, ""projected"""`
+  stdout = """
+    Sample sizes
+    Region       Villages  Per village  Households  Expected responses
+    Total Hills        15           16         240                 216
+    Total              15                      240                 216
+
+    Costs
+    Region          Travel  Interviews       Total
+    Total Hills  6,000,000   4,800,000  10,800,000
+    Total        6,000,000   4,800,000  10,800,000
+    This is at most 0.37% above the cheapest plan that meets the targets.
+
+    Margins of error, in points, at 95% confidence
+    Indicator  Area         Margin   Limit
+    nets       national     ±10.00    none
+    nets       Total Hills  ±10.00  ±10.00
+
+    Targets that drive the budget
+    Indicator  Area          Limit  Share of cost  Widened to  Would save
+    nets       Total Hills  ±10.00          92.2%      ±11.00   1,700,000
+    The minimum of two villages in each region takes 7.8%.
+
+    """
+  with_tool(() => {
+    expect run_with_files("{regions_header},notes\n{row}\n") == CommandResult { stdout }
+  })
+}
+
 // The rest of these tests write generated surveys to files, and audit what's printed for them.
 
 type Kind = tiny | country | extreme | country_with_minimum | extreme_with_minimum
