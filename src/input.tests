@@ -51,6 +51,30 @@ test "an impossible or ambiguous region is refused" {
   expect mistake_in(() => regions(",5,50,1,1,0%")) == "region is blank"
 }
 
+// A row of totals often has blanks or sums where a region has a price or a percentage.
+test "a total is refused by name, however it's typed, wherever it is and whatever its figures" (
+  capitals: [Bool; 11],
+) {
+  var name = ""
+  for at, letter in each("total", "totals", "grand total").bytes {
+    name.push_char(Char(if capitals[at] { letter.upper_ascii() } else { letter }))
+  }
+
+  cell = each(name, " {name}\u{a0}", "\"{name} \"")
+  at = each(0..=2)
+  var rows: List<Text> = ["A,5,50,1,1,0%", "B,5,50,1,1,0%"]
+  rows.insert(at, "{cell},{each("10,100,2,2,0%", "10,100,,,", "10,100,2,2,120%")}")
+  expect regions(rows.join("\n")) fails Mistake {
+    line: at + 2,
+    message: "a region can't be named {name}. Remove any row of totals",
+  }
+}
+
+test "a name that only resembles a total is allowed" {
+  name = each("Total Hills", "Grand", "Subtotal", "Totale", "Grand Totals", "Northern Total")
+  expect regions("{name},5,50,1,1,0%")[0].name == name
+}
+
 test "a region's own rate overrides the one for each region, in either order" {
   found = rates(each("nets,*,50%,0.1\nNETS,lango,25%,0", "nets,Lango,25%,0\nnets,*,50%,0.1"))
   by_region: List<Expectation> = [
