@@ -88,6 +88,8 @@ In rates and targets, the region `*` stands for each region that has no row of i
 
 Each file may also have a `notes` column, which is ignored. A note has to stay on one line: any cell that holds a line break is refused, since two ditto marks (`"`) would otherwise make one cell of the rows between them. Quoted cells on one line work as usual.
 
+Leave out any row of totals. A region named `Total`, `Totals` or `Grand Total`, in any letter case, is refused. Totals under another name, such as `Subtotal` or `Uganda`, aren't noticed. They're planned as a region, and the national margins are then wrong.
+
 ## Method
 A region has N villages and H households. A plan visits n villages and approaches m households in each, of which a fraction r respond. For an expected rate p,
 

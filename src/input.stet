@@ -25,6 +25,12 @@ pub fn read_regions(text: Str) -> List<Region> {
 
 fn read_region(row: Row) -> Region {
   name = row.name("region")
+
+  // This comes before the figures, which a row of totals may not all have.
+  if unicode.name_key(name) is "total" | "totals" | "grand total" {
+    fail row.mistake("a region can't be named {name}. Remove any row of totals")
+  }
+
   villages = row.count("villages", at_least: 2)
   households = row.count("households")
   if households < villages {
