@@ -702,6 +702,116 @@ test "a region may have Total in its name, and quoted cells on one line" with sc
   })
 }
 
+test "the cost of the unlisted targets is given for each indicator" with scenarios {
+  var regions = "{regions_header}\n"
+  for number in 1..=16 {
+    travel = if number <= 11 { 1_020_000 - 20_000 * number } else { 100_000 }
+    regions += "D{number},500,75000,{travel},20000,10%\n"
+  }
+
+  rates = "indicator,region,rate,icc\nwater,*,75%,0.3\nnets,*,50%,0.05\n"
+  targets = "indicator,region,margin\nwater,*,10%\nnets,*,7%\n"
+  stdout = """
+    Sample sizes
+    Region  Villages  Per village  Households  Expected responses
+    D1            25           14         350                 315
+    D2            25           14         350                 315
+    D3            25           14         350                 315
+    D4            25           14         350                 315
+    D5            25           14         350                 315
+    D6            25           14         350                 315
+    D7            25           14         350                 315
+    D8            25           14         350                 315
+    D9            25           14         350                 315
+    D10           25           14         350                 315
+    D11           25           14         350                 315
+    D12           30           10         300                 270
+    D13           30           10         300                 270
+    D14           30           10         300                 270
+    D15           30           10         300                 270
+    D16           30           10         300                 270
+    Total        425                    5,350               4,815
+
+    Costs
+    Region       Travel   Interviews        Total
+    D1       25,000,000    7,000,000   32,000,000
+    D2       24,500,000    7,000,000   31,500,000
+    D3       24,000,000    7,000,000   31,000,000
+    D4       23,500,000    7,000,000   30,500,000
+    D5       23,000,000    7,000,000   30,000,000
+    D6       22,500,000    7,000,000   29,500,000
+    D7       22,000,000    7,000,000   29,000,000
+    D8       21,500,000    7,000,000   28,500,000
+    D9       21,000,000    7,000,000   28,000,000
+    D10      20,500,000    7,000,000   27,500,000
+    D11      20,000,000    7,000,000   27,000,000
+    D12       3,000,000    6,000,000    9,000,000
+    D13       3,000,000    6,000,000    9,000,000
+    D14       3,000,000    6,000,000    9,000,000
+    D15       3,000,000    6,000,000    9,000,000
+    D16       3,000,000    6,000,000    9,000,000
+    Total   262,500,000  107,000,000  369,500,000
+    This is at most 1.43% above the cheapest plan that meets the targets.
+
+    Margins of error, in points, at 95% confidence
+    Indicator  Area      Margin   Limit
+    water      national   ±2.44    none
+    water      D1         ±9.94  ±10.00
+    water      D2         ±9.94  ±10.00
+    water      D3         ±9.94  ±10.00
+    water      D4         ±9.94  ±10.00
+    water      D5         ±9.94  ±10.00
+    water      D6         ±9.94  ±10.00
+    water      D7         ±9.94  ±10.00
+    water      D8         ±9.94  ±10.00
+    water      D9         ±9.94  ±10.00
+    water      D10        ±9.94  ±10.00
+    water      D11        ±9.94  ±10.00
+    water      D12        ±9.34  ±10.00
+    water      D13        ±9.34  ±10.00
+    water      D14        ±9.34  ±10.00
+    water      D15        ±9.34  ±10.00
+    water      D16        ±9.34  ±10.00
+    nets       national   ±1.73    none
+    nets       D1         ±6.88   ±7.00
+    nets       D2         ±6.88   ±7.00
+    nets       D3         ±6.88   ±7.00
+    nets       D4         ±6.88   ±7.00
+    nets       D5         ±6.88   ±7.00
+    nets       D6         ±6.88   ±7.00
+    nets       D7         ±6.88   ±7.00
+    nets       D8         ±6.88   ±7.00
+    nets       D9         ±6.88   ±7.00
+    nets       D10        ±6.88   ±7.00
+    nets       D11        ±6.88   ±7.00
+    nets       D12        ±7.00   ±7.00
+    nets       D13        ±7.00   ±7.00
+    nets       D14        ±7.00   ±7.00
+    nets       D15        ±7.00   ±7.00
+    nets       D16        ±7.00   ±7.00
+
+    Targets that drive the budget
+    Indicator  Area   Limit  Share of cost  Widened to  Would save
+    water      D1    ±10.00           7.4%      ±11.00   4,000,000
+    water      D2    ±10.00           7.2%      ±11.00   3,900,000
+    water      D3    ±10.00           7.0%      ±11.00   3,800,000
+    water      D4    ±10.00           6.8%      ±11.00   3,700,000
+    water      D5    ±10.00           6.7%      ±11.00   3,600,000
+    water      D6    ±10.00           6.5%      ±11.00   3,500,000
+    water      D7    ±10.00           6.3%      ±11.00   3,400,000
+    water      D8    ±10.00           6.2%      ±11.00   3,300,000
+    water      D9    ±10.00           6.0%      ±11.00   3,200,000
+    water      D10   ±10.00           5.8%      ±11.00   3,100,000
+    Other targets for nets take 22.7% of the cost.
+    Other targets for water take 5.6% of the cost.
+    The minimum of two villages in each region takes 5.8%.
+
+    """
+  with_tool(() => {
+    expect run_with_files(regions, rates, targets) == CommandResult { stdout }
+  })
+}
+
 // The rest of these tests write generated surveys to files, and audit what's printed for them.
 
 type Kind = tiny | country | extreme | country_with_minimum | extreme_with_minimum
