@@ -1,10 +1,11 @@
 import ./fixtures {
-  all_villages_needed, country, extreme_survey, random_survey, region, sample, survey_of, tiny,
-  with_minimum,
+  Scale, all_villages_needed, country, extreme_survey, random_survey, region, sample, survey_of,
+  tiny, with_minimum,
 }
 import ./model
 import ./relaxation { FractionalSample }
-import ./survey { Expectation, Indicator, Sample }
+import ./report
+import ./survey { Expectation, Indicator, Region, Sample }
 
 fn drivers_of(region_count: Int, targets: [Target]) -> Drivers {
   survey = survey_of(List.filled(region_count, region(10_000_000, 100_000_000)), 0.5, 1.0, targets)
@@ -145,6 +146,56 @@ test "dropping a target never saves more than its share" {
     saving = planned.lower_bound - relaxation.solve(Survey { ..survey, targets }).lower_bound
     expect F64(saving - allowance) <= share
   }
+}
+
+fn lines_on_others(survey: Survey, planned: Allocation) -> List<Text> {
+  report.plan(survey, planned, 95)
+    .lines()
+    .filter(line => line.starts_with("Other"))
+    .map(line => Text(line))
+}
+
+test "all that an indicator costs is in the list, or in a line that names it" {
+  var several = 0
+  for seed in 0..40 {
+    survey = random_survey(seed, Scale { ..country, regions: 30, min_limit: 300 })
+    planned = allocation.allocate(survey) catch _ { continue }
+    listed = find(survey, planned).largest.map(driver => driver.target)
+    var unlisted = survey.indicators.map(indicator => (indicator.name, 0.0))
+    for at, cost in costs_by_target(survey, planned) {
+      if not listed.has(survey.targets[at]) {
+        unlisted[survey.targets[at].indicator].1 += 100.0 * cost / F64(survey.cost(planned.plan))
+      }
+    }
+
+    expected = unlisted
+      .filter(((_, percent)) => percent >= 0.05)
+      .sorted_by(((_, percent)) => -percent)
+      .map(((name, percent)) => "Other targets for {name} take {percent.to_fixed(1)}% of the cost.")
+    expect lines_on_others(survey, planned) == expected
+    if expected.size > 1 { several += 1 }
+  }
+
+  expect several >= 5
+}
+
+// Nets fill the list. Water and clinics each hold up one cheap region, by the same amount, and have
+// a target that's met anyway in the other's.
+test "indicators whose other targets cost the same are in the order of the rates" {
+  dear = Region { ..region(1000, 100_000), village_cost: 900 }
+  regions = List.filled(10, dear) + List.filled(2, region(1000, 100_000))
+  by_region = List.filled(12, Expectation { rate: 0.5, icc: 0.1 })
+  var targets = List.filled_by(10, at => regional(at, 10))
+  for indicator in 1..=2 {
+    targets.push(Target { indicator, area: :region(9 + indicator), limit: 10 })
+    targets.push(Target { indicator, area: :region(12 - indicator), limit: each(10.01, 10.5, 30) })
+  }
+
+  indicators = ["nets", "water", "clinics"].map(name => Indicator { name, by_region })
+  survey = Survey { regions, indicators, targets, z_score: 1.96 }
+  [first, second] =
+    lines_on_others(survey, allocation.allocate(survey)) else panic("two indicators need a line")
+  expect first.contains(" for water ") and second == first.replace("water", "clinics")
 }
 
 data Bracket { low: F64, high: F64 }
