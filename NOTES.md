@@ -24,6 +24,7 @@
 - A cap that's above what exists has no effect.
 - A best possible margin of 100 points or more can't be entered as a limit. The refusal then says to drop that target, unless raising a cap brings the margin down.
 - "Would save" is never negative. If planning again at the wider limit happens to give a dearer plan, it shows 0.
+- The lines on other targets are ordered by their shares before rounding. Two tie if they're within a hundred-millionth of the cost.
 - Costs show decimals only if some price has them. Expected responses are shown rounded down, though margins use the exact figure.
 - A budget such as 500.00 counts as having no decimals, as a price does.
 - A region's own row of targets replaces the `*` row whole, so a blank `firm` there means no, even if the `*` row says yes.

@@ -103,6 +103,8 @@ Up to ten targets are listed as driving the budget:
 - **Share of cost** splits each region's cost, beyond the minimum of villages at one household each, among the targets that hold its sample up, by their shadow prices. Where the villages have run out, a target's need for more of them counts only for what's spent on it. The villages that `--min-villages` adds count for no target.
 - **Would save** comes from planning again with that one limit a tenth wider. It's small or zero if another target then takes over, and savings don't add up.
 
+Under the list, a line such as "Other targets for nets take 75.1% of the cost." is given for each indicator whose unlisted targets together take at least 0.05%, largest first. Read these too, since a `*` row is one target in each region, and the indicator that costs most may have none in the list.
+
 146 regions with 10 indicators take about 3 seconds. Time grows with the square of the regions or faster, so 500 can take two minutes, and thousands aren't practical.
 
 With `--budget`, 146 regions with 10 indicators took 2 to 8 seconds for budgets from half of the plan's cost upward, and up to a minute for smaller ones. 300 regions took up to two minutes. A small budget with a minimum just above two can take twice as long, because of the second search.

@@ -6,12 +6,25 @@ import ./survey { Cents, Limit, Percent, Survey, Target, widest_limit }
 const max_listed = 10
 
 // A smaller share would be printed as 0.0%.
-pub const min_share = 0.0005
+const min_share = 0.0005
+
+// Shadow prices only settle so far, so shares that tie can come out this far apart.
+const share_noise = 1e-8
 
 pub data Driver { target: Target, share: F64, wider_limit: Limit, saving: Cents }
 
-// The shares are fractions of the plan's cost, and add up to 1.
-pub data Drivers { largest: List<Driver>, others_share: F64, minimum_share: F64 }
+// The shares are fractions of the plan's cost, and add up to 1. `other_shares` has one for each
+// indicator, which is what its unlisted targets take together.
+pub data Drivers { largest: List<Driver>, other_shares: List<F64>, minimum_share: F64 }
+
+// The indicators whose unlisted targets take enough to mention, largest first. Ties keep their
+// order.
+pub fn Drivers.other_indicators(self) -> List<Size> {
+  var indicators = List.filled_by(@other_shares.size, at => Size(at))
+  indicators.retain(at => @other_shares[at] >= min_share)
+  indicators.sort_with((a, b) => @other_shares[a] > @other_shares[b] + share_noise)
+  indicators
+}
 
 pub fn find(survey: Survey, found: Allocation) -> Drivers {
   // No refusal of a wider limit is hidden. It would be a bug, so it panics.
@@ -19,7 +32,7 @@ pub fn find(survey: Survey, found: Allocation) -> Drivers {
 
   cost = survey.cost(found.plan)
   shares = costs_by_target(survey, found).map(part => part / F64(cost))
-  var largest = List<Driver>(), others_share = 0.0
+  var largest = List<Driver>(), other_shares = List.filled(survey.indicators.size, 0.0)
   for at in List.filled_by(shares.size, at => at).sorted_by(at => -shares[at]) {
     if largest.size < max_listed and shares[at] >= min_share {
       target = survey.targets[at]
@@ -31,12 +44,12 @@ pub fn find(survey: Survey, found: Allocation) -> Drivers {
         saving: saving_with(survey, at, wider_limit, cost),
       })
     } else {
-      others_share += shares[at]
+      other_shares[survey.targets[at].indicator] += shares[at]
     }
   }
 
   minimum = survey.cost(survey.smallest_plan())
-  Drivers { largest, others_share, minimum_share: F64(minimum) / F64(cost) }
+  Drivers { largest, other_shares, minimum_share: F64(minimum) / F64(cost) }
 }
 
 // What a region costs beyond the smallest sample is split by how hard each target pulls on it.

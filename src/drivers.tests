@@ -36,12 +36,12 @@ test "targets that tie share the cost, and loosening just one saves nothing" {
 
 test "no target drives a budget that the smallest sample sets" {
   expect drivers_of(1, [regional(0, 99)])
-    == Drivers { largest: [], others_share: 0.0, minimum_share: 1.0 }
+    == Drivers { largest: [], other_shares: [0.0], minimum_share: 1.0 }
 }
 
 test "drivers past the tenth are added together" {
   found = drivers_of(12, List.filled_by(12, at => regional(at, 10)))
-  expect found.largest.size == 10 and found.others_share.is_near(2.0 / 12.0 * 95.0 / 97.0, 1e-9)
+  expect found.largest.size == 10 and found.other_shares[0].is_near(2.0 / 12.0 * 95.0 / 97.0, 1e-9)
 }
 
 // The search seldom does that, so this gives the first plan a cost that's too low.
@@ -59,7 +59,7 @@ test "the shares add up to the whole budget" {
   plain = each(random_survey(seed, tiny), random_survey(seed, country), extreme_survey(seed))
   survey = each(plain, with_minimum(plain, seed))
   found = find(survey, allocation.allocate(survey) catch _ { return })
-  total = found.largest.sum(driver => driver.share) + found.others_share + found.minimum_share
+  total = found.largest.sum(driver => driver.share) + found.other_shares.sum() + found.minimum_share
   expect total.is_near(1.0, 1e-9)
 }
 
@@ -153,6 +153,11 @@ fn lines_on_others(survey: Survey, planned: Allocation) -> List<Text> {
     .lines()
     .filter(line => line.starts_with("Other"))
     .map(line => Text(line))
+}
+
+test "an indicator is mentioned from 0.05% up, and the largest comes first" {
+  other_shares: List<F64> = [0.0005, 0.000499, 0.0821, 0.0, 0.0824]
+  expect Drivers { largest: [], other_shares, minimum_share: 0.1 }.other_indicators() == [4, 2, 0]
 }
 
 test "all that an indicator costs is in the list, or in a line that names it" {

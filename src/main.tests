@@ -1012,7 +1012,7 @@ test "the report accounts for the cost that no listed target drives" with scenar
     write_file("targets", targets_file)
     rows = rows_under(run_command(arguments).stdout, "Targets that drive")
     expect rows.size == 12 and rows[..10].all(row => row[3] == "8.0%")
-    expect rows[10].join(" ") == "Other targets take 16.0% of the cost."
+    expect rows[10].join(" ") == "Other targets for nets take 16.0% of the cost."
     expect rows[11].last() == "4.1%."
   })
 }

@@ -223,8 +223,9 @@ fn driver_table(survey: Survey, found: Drivers) -> Text {
     lay_out(rows, name_columns: 2)
   }
 
-  if found.others_share >= drivers.min_share {
-    text += "Other targets take {percentage(found.others_share)} of the cost.\n"
+  for at in found.other_indicators() {
+    share = percentage(found.other_shares[at])
+    text += "Other targets for {survey.indicators[at].name} take {share} of the cost.\n"
   }
 
   text + "The minimum of {minimum(survey)} takes {percentage(found.minimum_share)}.\n"
