@@ -812,6 +812,50 @@ test "the cost of the unlisted targets is given for each indicator" with scenari
   })
 }
 
+fn run_for_island(options: Str = "") -> CommandResult {
+  run_with_files(
+    "{regions_header}\nIsland,20,2000,20000,25000,0%\n",
+    "indicator,region,rate,icc\nnets,*,60%,0.05\nwater,*,30%,0.4\n",
+    "indicator,region,margin,firm\nnets,*,10%,yes\nwater,*,7.5%,yes\n",
+    options,
+  )
+}
+
+test "a target with no share is listed if widening it saves, with or without a budget"
+    with scenarios {
+  stdout = """
+    Sample sizes
+    Region  Villages  Per village  Households  Expected responses
+    Island        20            5         100                 100
+    Total         20                      100                 100
+
+    Costs
+    Region   Travel  Interviews      Total
+    Island  400,000   2,500,000  2,900,000
+    Total   400,000   2,500,000  2,900,000
+    This is at most 16.11% above the cheapest plan that meets the targets.
+
+    Margins of error, in points, at 95% confidence
+    Indicator  Area      Margin   Limit
+    nets       national   ±9.13    none
+    nets       Island     ±9.13  ±10.00
+    water      national   ±6.79    none
+    water      Island     ±6.79   ±7.50
+
+    Targets that drive the budget
+    Indicator  Area     Limit  Share of cost  Widened to  Would save
+    nets       Island  ±10.00          96.9%      ±11.00           0
+    water      Island   ±7.50           0.0%       ±8.25     145,000
+    The minimum of two villages in each region takes 3.1%.
+
+    """
+  with_tool(() => {
+    expect run_for_island() == CommandResult { stdout }
+    expect rows_under(run_for_island("--budget 10,000,000,000").stdout, "Targets that drive")
+      == rows_under(stdout, "Targets that drive")
+  })
+}
+
 // The rest of these tests write generated surveys to files, and audit what's printed for them.
 
 type Kind = tiny | country | extreme | country_with_minimum | extreme_with_minimum
