@@ -30,6 +30,18 @@ pub fn find(survey: Survey, found: Allocation) -> Drivers {
   // No refusal of a wider limit is hidden. It would be a bug, so it panics.
   claim if succeeds { allocation.allocate never failed allocation.Unreachable }
 
+  // Among up to 50 targets, one that would save at least 1% is left off only if the list is full.
+  claim result.largest.size <= 10
+  claim if survey.targets.size <= 50 and result.largest.size < 10 {
+    spec spent = survey.cost(found.plan)
+    every at, target in survey.targets {
+      if saving_with(survey, at, widen(target.limit), spent) returns saved
+          and 100 * saved >= spent {
+        any driver in result.largest { driver.target == target and driver.saving == saved }
+      }
+    }
+  }
+
   cost = survey.cost(found.plan)
   shares = costs_by_target(survey, found).map(part => part / F64(cost))
   var largest = List<Driver>(), other_shares = List.filled(survey.indicators.size, 0.0)

@@ -5,7 +5,7 @@ import ./fixtures {
 import ./model
 import ./relaxation { FractionalSample }
 import ./report
-import ./survey { Expectation, Indicator, Region, Sample }
+import ./survey { Amount, Expectation, Indicator, Region, Sample }
 
 fn drivers_of(region_count: Int, targets: [Target]) -> Drivers {
   survey = survey_of(List.filled(region_count, region(10_000_000, 100_000_000)), 0.5, 1.0, targets)
@@ -146,6 +146,83 @@ test "dropping a target never saves more than its share" {
     saving = planned.lower_bound - relaxation.solve(Survey { ..survey, targets }).lower_bound
     expect F64(saving - allowance) <= share
   }
+}
+
+// In fractions, nets alone set an island's plan, so water has no share. In whole numbers, a tenth
+// more room for water saves a twentieth of the island's cost. `prices` multiply each one's costs.
+fn islands(prices: [Int]) -> Survey {
+  regions = prices.map(price => Region {
+    ..region(20, 2000),
+    village_cost: Amount.units(2000 * price),
+    household_cost: Amount.units(2500 * price),
+  })
+
+  indicators = [(0.6, 0.05), (0.3, 0.4)].map(((rate, icc)) => Indicator {
+    name: "icc {icc}",
+    by_region: List.filled(prices.size, Expectation { rate, icc }),
+  })
+
+  targets = List.filled_by(prices.size, at => regional(at, 10)) + List.filled_by(prices.size, water)
+  Survey { regions, indicators, targets, z_score: 1.96 }
+}
+
+fn water(at: Size) -> Target { Target { ..regional(at, 7.5), indicator: 1 } }
+
+fn listed_in(survey: Survey) -> List<Target> {
+  find(survey, allocation.allocate(survey)).largest.map(driver => driver.target)
+}
+
+test "a saving of exactly 1% is listed, and a smaller one isn't" {
+  expect listed_in(islands([1000, 4000]))[2..] == [water(1), water(0)]
+  expect listed_in(islands([1000, 4001]))[2..] == [water(1)]
+}
+
+test "savings fill the list up to ten lines, largest first, with ties in the order of the targets" {
+  listed = listed_in(islands([100, 100, 120, 100, 5, 5, 5]))
+  expect listed[..7].all(target => target.indicator == 0)
+  expect listed[7..] == [water(2), water(0), water(1)]
+}
+
+test "savings are looked for among up to 50 targets" {
+  count = each(50, 51)
+  island = islands([1])
+  var indicators = copy island.indicators, targets = copy island.targets
+  for indicator in 2..count {
+    indicators.push(island.indicators[0])
+    targets.push(Target { ..regional(0, 99), indicator })
+  }
+
+  expect listed_in(Survey { ..island, indicators, targets }).has(water(0)) == (count == 50)
+}
+
+// Samples are small, so whole numbers often decide which target matters.
+test "the targets that follow those with a share are the ones that save 1% when they're widened" {
+  var added = 0
+  for seed in 0..600 {
+    var survey =
+      random_survey(seed, Scale { ..tiny, villages: 25, village_size: 30, min_limit: 600 })
+    if seed % 3 == 0 { survey = with_minimum(survey, seed) }
+    planned = allocation.allocate(survey) catch _ { continue }
+    cost = survey.cost(planned.plan)
+    var with_share = 0, savers = List<(Target, Cents)>()
+    for at, part in costs_by_target(survey, planned) {
+      var targets = copy survey.targets
+      targets[at].limit = widen(targets[at].limit)
+      saving = cost - survey.cost(allocation.allocate(Survey { ..survey, targets }).plan)
+      if part / F64(cost) >= 0.0005 {
+        with_share += 1
+      } else if 100 * saving >= cost {
+        savers.push((survey.targets[at], saving))
+      }
+    }
+
+    found = find(survey, planned)
+    expect found.largest[with_share..].map(driver => (driver.target, driver.saving))
+      == savers.sorted_by(((_, saving)) => -saving).first_items(10 - with_share)
+    added += savers.size
+  }
+
+  expect added >= 10
 }
 
 fn lines_on_others(survey: Survey, planned: Allocation) -> List<Text> {
