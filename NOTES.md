@@ -13,6 +13,7 @@
 7. The plan never costs more than our budget, and Spent and Left add up to it exactly.
 8. If the plan without a budget is one that we can afford, we're never refused, and no limit is widened.
 9. No row of ours disappears into another row's cell.
+10. In a survey of up to 50 targets, counting each region's separately, one that would save at least 1% of the plan's cost is left off the list of drivers only if the list has ten lines.
 
 ## Other rules that a user would notice
 - Names of columns, regions and indicators are matched without regard to case or surrounding spaces. No region may be named `*` or `national`.

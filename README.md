@@ -99,13 +99,14 @@ That's the usual design effect, corrected for a finite population. The last term
 
 The command solves for the cheapest plan in fractions, rounds it, repairs any target that rounding broke, and trims what's spare. If that may be over 1% above the cheapest, it also tries paying for one more village, or household per village, in a region with cuts in the others. With a minimum above two, a plan that may still be that far above gets a second search, from households per village rounded up. The result may not be the very cheapest, so the report says how far above that it can be. That figure compares it with the plan in fractions, so it can be large even for the cheapest plan, as when villages run out at one or two households each.
 
-Up to ten targets are listed as driving the budget:
+Up to ten targets are listed as driving the budget. Those with a share of at least 0.05% come first, largest share first. In a survey of up to 50 targets, counting each region's separately, they're followed by any other that would save at least 1% of the plan's cost, largest saving first. With more than 50 targets that isn't looked for, so one that's worth widening can be left off.
 - **Share of cost** splits each region's cost, beyond the minimum of villages at one household each, among the targets that hold its sample up, by their shadow prices. Where the villages have run out, a target's need for more of them counts only for what's spent on it. The villages that `--min-villages` adds count for no target.
+- **A share of 0.0%** means that the target hardly holds up the plan in fractions, which is where shares come from. It can still force the whole numbers up, so go by its "Would save". Only in the plan in fractions is a share the most that dropping a target can save.
 - **Would save** comes from planning again with that one limit a tenth wider. It's small or zero if another target then takes over, and savings don't add up.
 
 Under the list, a line such as "Other targets for nets take 75.1% of the cost." is given for each indicator whose unlisted targets together take at least 0.05%, largest first. Read these too, since a `*` row is one target in each region, and the indicator that costs most may have none in the list.
 
-146 regions with 10 indicators take about 3 seconds. Time grows with the square of the regions or faster, so 500 can take two minutes, and thousands aren't practical.
+146 regions with 10 indicators take about 3 seconds. Time grows with the square of the regions or faster, so 500 can take two minutes, and thousands aren't practical. In a survey of up to 50 targets, each may be planned again to find its saving, so 50 national targets took 20 seconds for 146 regions, and 75 for 300.
 
 With `--budget`, 146 regions with 10 indicators took 2 to 8 seconds for budgets from half of the plan's cost upward, and up to a minute for smaller ones. 300 regions took up to two minutes. A small budget with a minimum just above two can take twice as long, because of the second search.
 
@@ -130,6 +131,9 @@ With a budget:
 - Each limit is scaled as "Fitting a fixed budget" says, and the plan is the one that those limits get without a budget. The scale is 100% if every target is firm. Otherwise it's 1%, or the plan at one percentage point less costs too much.
 - A budget is refused exactly when it covers neither the plan as you asked for it nor the one with every limit that isn't firm at ±99.99. The refusal gives the lower of those two costs.
 
+Targets that drive the budget:
+- At most ten are listed. In a survey of up to 50 targets, one whose "Would save" is at least 1% of the plan's cost is left off only if ten are. Working out "Would save", and the shares, is only tested.
+
 What's printed:
 - Apart from `--help`, exit code 0 means that standard output got the plan's whole report, and nothing else.
 - The plan and the report use the confidence, the minimum and the budget that were read.
@@ -139,7 +143,7 @@ These are only tested:
 - The variance formula itself, against textbook values, simulated surveys with and without nonresponse, and two other forms of it. No responses may count for more than as many from separate villages.
 - Reading `--confidence`, and turning it into z.
 - That the plan is inexpensive, and that the lower bound is true. Tiny surveys are compared with every possible plan, and single regions of a real size, or pairs in which one runs out of villages, with their cheapest. The bound and its printed figure are also tried at prices from a cent to a trillion.
-- The targets that drive the budget. Shares are compared with shadow prices that are measured by moving each limit, and printed savings with a second run at the wider limit. Dropping a target must save no more than its share, but that's tested only on plans in fractions, with an allowance for rounding. In whole numbers it can save more, and a target that matters can be left off the list (see REVIEWS.md).
+- The targets that drive the budget. Shares are compared with shadow prices that are measured by moving each limit, and printed savings with a second run at the wider limit. In the plan in fractions, dropping a target is tested to save no more than its share, with an allowance for rounding. In whole numbers it can save more. The order of the list, and the lines on other targets, are checked on generated surveys.
 - Reading the files and printing the report. Surveys are generated, up to the largest counts and prices, and their printed sizes, costs and margins are recomputed from the input. Printed best possible margins are tried as limits. test/large.py audits a report and a refusal for 146 regions.
 - Reading `--budget` and `firm`, and printing the Budget section and `Asked`, including that Spent and Left add up. Generated reports are compared with a second run at their limits, with no budget, and test/large.py audits one for 146 regions.
 - Reading `--min-villages`, printing it, and the note on regions that can't have it. The tests above of costs, bounds, shares, savings and reports are also run with a minimum.

@@ -5,6 +5,10 @@ import ./survey { Cents, Limit, Percent, Survey, Target, widest_limit }
 // Each one that's listed takes a whole new plan to work out its saving.
 const max_listed = 10
 
+// In a survey of up to this many targets, any that would save this much of the cost is listed too.
+const max_replanned = 50
+const min_saving_percent = 1
+
 // A smaller share would be printed as 0.0%.
 const min_share = 0.0005
 
@@ -12,6 +16,17 @@ const min_share = 0.0005
 const share_noise = 1e-8
 
 pub data Driver { target: Target, share: F64, wider_limit: Limit, saving: Cents }
+
+fn Driver.new(survey: Survey, at: Size, share: F64, cost: Cents) -> Driver {
+  claim result.target == survey.targets[at]
+  claim if saving_with(survey, at, widen(result.target.limit), cost) returns saved {
+    result.saving == saved
+  }
+
+  target = survey.targets[at]
+  wider_limit = widen(target.limit)
+  Driver { target, share, wider_limit, saving: saving_with(survey, at, wider_limit, cost) }
+}
 
 // The shares are fractions of the plan's cost, and add up to 1. `other_shares` has one for each
 // indicator, which is what its unlisted targets take together.
@@ -44,24 +59,43 @@ pub fn find(survey: Survey, found: Allocation) -> Drivers {
 
   cost = survey.cost(found.plan)
   shares = costs_by_target(survey, found).map(part => part / F64(cost))
-  var largest = List<Driver>(), other_shares = List.filled(survey.indicators.size, 0.0)
-  for at in List.filled_by(shares.size, at => at).sorted_by(at => -shares[at]) {
-    if largest.size < max_listed and shares[at] >= min_share {
-      target = survey.targets[at]
-      wider_limit = widen(target.limit)
-      largest.push(Driver {
-        target,
-        share: shares[at],
-        wider_limit,
-        saving: saving_with(survey, at, wider_limit, cost),
-      })
-    } else {
-      other_shares[survey.targets[at].indicator] += shares[at]
+  positions = List.filled_by(shares.size, at => Size(at))
+  by_share = positions.filter(at => shares[at] >= min_share).sorted_by(at => -shares[at])
+  var largest = by_share.first_items(max_listed).map(at => Driver(survey, at, shares[at], cost))
+
+  // Shares come from the plan in fractions, so a target with none can still hold up whole numbers.
+  if survey.targets.size <= max_replanned and largest.size < max_listed {
+    savers = worth_widening(survey, shares, cost, by_share)
+    largest.extend(savers.first_items(max_listed - largest.size))
+  }
+
+  var other_shares = List.filled(survey.indicators.size, 0.0)
+  for at, target in survey.targets {
+    if not largest.any(driver => driver.target == target) {
+      other_shares[target.indicator] += shares[at]
     }
   }
 
   minimum = survey.cost(survey.smallest_plan())
   Drivers { largest, other_shares, minimum_share: F64(minimum) / F64(cost) }
+}
+
+// The targets that aren't listed yet and would save enough, largest saving first.
+fn worth_widening(survey: Survey, shares: [F64], cost: Cents, listed: [Size]) -> List<Driver> {
+  claim every at, target in survey.targets {
+    if saving_with(survey, at, widen(target.limit), cost) returns saved and 100 * saved >= cost {
+      listed.has(at) or any driver in result { driver.target == target and driver.saving == saved }
+    }
+  }
+
+  var savers = List<Driver>()
+  for at in 0..survey.targets.size {
+    if listed.has(at) { continue }
+    driver = Driver(survey, at, shares[at], cost)
+    if 100 * driver.saving >= min_saving_percent * cost { savers.push(driver) }
+  }
+
+  savers.sorted_by(driver => -driver.saving)
 }
 
 // What a region costs beyond the smallest sample is split by how hard each target pulls on it.

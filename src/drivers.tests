@@ -1,6 +1,6 @@
 import ./fixtures {
-  Scale, all_villages_needed, country, extreme_survey, random_survey, region, sample, survey_of,
-  tiny, with_minimum,
+  Scale, all_villages_needed, close_limits, country, extreme_survey, random_survey, region, sample,
+  survey_of, tiny, with_minimum,
 }
 import ./model
 import ./relaxation { FractionalSample }
@@ -195,12 +195,10 @@ test "savings are looked for among up to 50 targets" {
   expect listed_in(Survey { ..island, indicators, targets }).has(water(0)) == (count == 50)
 }
 
-// Samples are small, so whole numbers often decide which target matters.
 test "the targets that follow those with a share are the ones that save 1% when they're widened" {
   var added = 0
-  for seed in 0..600 {
-    var survey =
-      random_survey(seed, Scale { ..tiny, villages: 25, village_size: 30, min_limit: 600 })
+  for seed in 0..1500 {
+    var survey = close_limits(seed)
     if seed % 3 == 0 { survey = with_minimum(survey, seed) }
     planned = allocation.allocate(survey) catch _ { continue }
     cost = survey.cost(planned.plan)

@@ -126,6 +126,20 @@ pub fn all_villages_needed(seed: Int) -> Survey {
   Survey { ..bare, targets }
 }
 
+// Samples are small, and one plan only just meets every limit, so whole numbers often decide which
+// target matters.
+pub fn close_limits(seed: Int) -> Survey {
+  var rng = random.new(-1 - seed)
+  survey = random_survey(seed, Scale { ..tiny, villages: 25, village_size: 30 })
+  plan = survey.largest_plan().map(most => sample(most.villages, 1 + rng.below(most.per_village)))
+  targets = survey.targets.map(target => {
+    margin = precision.margin(survey, target.indicator, target.area, plan)
+    Target { ..target, limit: Percent.units(min(margin.units + 1 + rng.below(100), 9999)) }
+  })
+
+  Survey { ..survey, targets }
+}
+
 // Counts, prices and rates come from the whole range that the input allows, so samples can be huge
 // and prices lopsided. Each limit can be met, and many by the largest sample alone.
 pub fn extreme_survey(seed: Int) -> Survey {
