@@ -856,6 +856,47 @@ test "a target with no share is listed if widening it saves, with or without a b
   })
 }
 
+test "a saved report ends with the regions that can't have the minimum" with scenarios {
+  regions = """
+    {regions_header},max_villages
+    Acholi,3000,360000,400000,20000,10%,
+    Karamoja,2200,240000,900000,25000,10%,20
+    """
+  stdout = """
+    Sample sizes
+    Region    Villages  Per village  Households  Expected responses
+    Acholi          25            6         150                 135
+    Karamoja        20            9         180                 162
+    Total           45                      330                 297
+
+    Costs
+    Region        Travel  Interviews       Total
+    Acholi    10,000,000   3,000,000  13,000,000
+    Karamoja  18,000,000   4,500,000  22,500,000
+    Total     28,000,000   7,500,000  35,500,000
+    This is at most 0.78% above the cheapest plan that meets the targets.
+
+    Margins of error, in points, at 95% confidence
+    Indicator  Area      Margin   Limit
+    nets       national   ±7.15    none
+    nets       Acholi     ±9.94  ±10.00
+    nets       Karamoja   ±9.88  ±10.00
+
+    Targets that drive the budget
+    Indicator  Area       Limit  Share of cost  Widened to  Would save
+    nets       Karamoja  ±10.00          11.3%      ±11.00   1,000,000
+    nets       Acholi    ±10.00           7.0%      ±11.00     500,000
+    The minimum of 25 villages in each region takes 81.7%.
+    Note: these regions get fewer than 25 villages, since no more exist or are allowed.
+    Region    Villages
+    Karamoja        20
+
+    """
+  with_tool(() => {
+    expect run_with_files(regions, options: "--min-villages 25") == CommandResult { stdout }
+  })
+}
+
 // The rest of these tests write generated surveys to files, and audit what's printed for them.
 
 type Kind = tiny | country | extreme | country_with_minimum | extreme_with_minimum
