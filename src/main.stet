@@ -119,6 +119,9 @@ fn main() -> u8 {
     }
   }
 
+  // A saved report lacks nothing, since no note about it goes to standard error.
+  claim if result == 0 { io.print_error never called }
+
   // A refusal never comes with a plan, or looks like success.
   claim if report.refusal called { result == refused and io.printed() == "".bytes }
   claim if report.shortfall called { result == refused and io.printed() == "".bytes }

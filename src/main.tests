@@ -1041,6 +1041,38 @@ test "the sizes, costs and margins that are printed follow from the files" with 
   })
 }
 
+// What follows the line on the minimum.
+fn note_in(report: Str) -> Text {
+  (_, some(rest)) = report.cut_text("\nThe minimum of ") else panic("the minimum is missing")
+  rest.cut('\n').1 else panic("the line has an end")
+}
+
+test "a report by itself names just the regions that are below the minimum, with or without a budget"
+    with scenarios {
+  kind = each(Kind.country, :country_with_minimum, :extreme_with_minimum)
+  options = each("", "--budget 1,000,000")
+  with_tool(() => {
+    var noted = 0
+    for seed in 0..40 {
+      survey = generated(kind, seed)
+      run = run_on(survey, options)
+      if run.exit_code != 0 { continue }
+
+      expect run.stderr == ""
+      short = rows_under(run.stdout, "Sample sizes")[..survey.regions.size]
+        .filter(row => printed.count(row[1]) < survey.min_villages)
+      if short.is_empty() {
+        expect note_in(run.stdout) == ""
+      } else {
+        expect rows_under(note_in(run.stdout), "Note:") == short.map(row => copy row[..2])
+        noted += 1
+      }
+    }
+
+    expect (noted > 0) == (kind is not :country)
+  })
+}
+
 fn target_in(row: [Text], survey: Survey) -> Size {
   survey.targets.find_where(target => names_of(target.indicator, target.area) == row[..2])
     else panic("the row names no target")
