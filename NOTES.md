@@ -1,7 +1,7 @@
 # Notes
 
 ## Open questions about the spec
-- **What if a region has fewer villages than `--min-villages`, or a lower `max_villages`?** It gets every village that it may, which counts as its minimum, and a note on standard error names it. More would break rule 1, and refusing the survey would break rule 4. The report's last line and a budget's refusal still give the number that was asked for, and the note follows either.
+- **What if a region has fewer villages than `--min-villages`, or a lower `max_villages`?** It gets every village that it may, which counts as its minimum, and a note at the end of the report names it. More would break rule 1, and refusing the survey would break rule 4. The report's line on the minimum and a budget's refusal still give the number that was asked for, and the note follows either.
 
 ## Rules that must always hold
 1. We're never sent to more villages, or more households, than exist or than we allowed.

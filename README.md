@@ -44,8 +44,11 @@ Every region gets at least two villages, with or without a target. A margin from
     Central         79            8         632                 575
     ...
     The minimum of 50 villages in each region takes 66.0%.
+    Note: these regions get fewer than 50 villages, since no more exist or are allowed.
+    Region    Villages
+    Karamoja        45
 
-A region that has fewer than N villages, or a lower `max_villages`, gets all that it may, and that counts as its minimum. A note on standard error names each one, as it does Karamoja here, with its cap of 45. The same note follows the refusal of a budget.
+A region that has fewer than N villages, or a lower `max_villages`, gets all that it may, and that counts as its minimum. The report then ends with a note that names each one, as it does Karamoja here, with its cap of 45. The same note follows the refusal of a budget, on standard error.
 
 The "at most" figure and "Would save" compare only with plans that keep the minimum, and a budget never lowers it.
 

@@ -167,6 +167,5 @@ fn main() -> u8 {
     return io.report(lost_output, "allocate: the output is incomplete: {e}")
   }
 
-  if report.short_regions(survey) is some(note) { io.print_error(note) }
   0
 }

@@ -592,7 +592,7 @@ test "a region that can't have the minimum gets all that it may, and is named" w
     Acholi,20,2400,400000,20000,10%,
     Karamoja,2200,240000,900000,25000,10%,12
     """
-  stderr = """
+  note = """
     Note: these regions get fewer than 21 villages, since no more exist or are allowed.
     Region    Villages
     Acholi          20
@@ -601,15 +601,16 @@ test "a region that can't have the minimum gets all that it may, and is named" w
     """
   with_tool(() => {
     run = run_for_nets("--min-villages 21", regions: regions)
-    expect run.exit_code == 0 and run.stderr == stderr
+    expect run.exit_code == 0 and run.stderr == "" and note_in(run.stdout) == note
     expect rows_under(run.stdout, "Sample sizes").map(row => row[1]) == ["20", "12", "32"]
-    expect run_for_nets("--min-villages 12", regions: regions).stderr == ""
+    enough = run_for_nets("--min-villages 12", regions: regions)
+    expect enough.stderr == "" and note_in(enough.stdout) == ""
 
     // That's 20 villages at 420,000 and 12 at 925,000.
     refusal = "Refused: the budget is too small. "
       + "A plan with the firm targets and 21 villages in each region needs 19,500,000.\n"
     expect run_for_nets("--min-villages 21 --budget 1", regions: regions)
-      == CommandResult { exit_code: 1, stderr: refusal + stderr }
+      == CommandResult { exit_code: 1, stderr: refusal + note }
   })
 }
 
@@ -1050,7 +1051,7 @@ fn note_in(report: Str) -> Text {
 test "a report by itself names just the regions that are below the minimum, with or without a budget"
     with scenarios {
   kind = each(Kind.country, :country_with_minimum, :extreme_with_minimum)
-  options = each("", "--budget 1,000,000")
+  options = each("", "--budget 100,000,000")
   with_tool(() => {
     var noted = 0
     for seed in 0..40 {
@@ -1212,7 +1213,7 @@ test "a report with a budget adds up, and is the one that its limits get without
         var available = offered, run = run_within(survey, offered)
         if run.exit_code == 1 {
           (refusal, note) = run.stderr.cut('\n')
-          expect note == plain.stderr
+          expect note == note_in(plain.stdout)
 
           needed = refusal.words().last() else panic("a refusal has a message")
           available = hundredths(needed.trim_suffix("."))
@@ -1223,7 +1224,8 @@ test "a report with a budget adds up, and is the one that its limits get without
         }
 
         is_short = survey.largest_plan().any(largest => largest.villages < survey.min_villages)
-        expect run.exit_code == 0 and run.stderr == if is_short { plain.stderr } else { "" }
+        expect run.exit_code == 0 and run.stderr == ""
+        expect note_in(run.stdout) == if is_short { note_in(plain.stdout) } else { "" }
         [stated, spent, left, scale] = rows_under(run.stdout, "Budget")[0].map(hundredths)
           else panic("the budget has four figures")
         expect stated == available and spent + left == available and left >= 0

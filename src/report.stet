@@ -228,7 +228,9 @@ fn driver_table(survey: Survey, found: Drivers) -> Text {
     text += "Other targets for {survey.indicators[at].name} take {share} of the cost.\n"
   }
 
-  text + "The minimum of {minimum(survey)} takes {percentage(found.minimum_share)}.\n"
+  text += "The minimum of {minimum(survey)} takes {percentage(found.minimum_share)}.\n"
+  if short_regions(survey) is some(note) { text += "{note}\n" }
+  text
 }
 
 fn percentage(share: F64) -> Text { "{(share * 100.0).to_fixed(1)}%" }
