@@ -1,7 +1,7 @@
 # Notes
 
 ## Open questions about the spec
-- **What if a region has fewer villages than `--min-villages`, or a lower `max_villages`?** It gets every village that it may, which counts as its minimum, and a note at the end of the report names it. More would break rule 1, and refusing the survey would break rule 4. The report's line on the minimum and a budget's refusal still give the number that was asked for, and the note follows either.
+None.
 
 ## Rules that must always hold
 1. We're never sent to more villages, or more households, than exist or than we allowed.
@@ -28,16 +28,19 @@
 - The lines on other targets are ordered by their shares before rounding. Two tie if they're within a hundred-millionth of the cost.
 - Costs show decimals only if some price has them. Expected responses are shown rounded down, though margins use the exact figure.
 - A budget such as 500.00 counts as having no decimals, as a price does.
-- A region's own row of targets replaces the `*` row whole, so a blank `firm` there means no, even if the `*` row says yes.
 - A bad value of `firm` is refused even without a budget.
 
 ### Decided by the owner
 - A population is counted in households, and a national rate weights each region by its households.
 - A plan asks for at most the households of the region's average village, rounded down. Where villages differ much in size, give the smallest as `max_per_village`.
+- Where villages differ in size, the margins assume that they're drawn in proportion to size.
 - The plan counts the households to approach, and each is paid for. Only those expected to respond add precision.
 - A margin is half the width of a normal confidence interval, with the term for uneven response, for each target by itself. That's optimistic for a region with very few villages or responses, or a rate near 0% or 100%, and it leaves out any bias from nonresponse.
 - There's no least number of responses, beyond one household in each of the minimum's villages. So ±10 points on a rate of 98% can get just 12 households.
 - The search needn't find the cheapest plan, so long as its "at most" figure is true. Where several regions have only a handful of villages, a plan can on rare occasions be a tenth above the cheapest.
+- A region that can't have the minimum of villages gets all that it may. The report's line on the minimum and a budget's refusal still give the number that was asked for, and a note that names the region follows either.
+- A region's own row of targets replaces the `*` row whole, so a blank `firm` there means no, even if the `*` row says yes.
+- A smaller scale than the one that's shown may happen to fit a budget.
 - A budget stops at a trillion, as a price does. A plan can cost more, so a refusal can name an amount that can't be entered.
 - A few hundred regions are enough.
 - Help that can't be written exits with 101, and a closed pipe with 141.

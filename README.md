@@ -100,6 +100,8 @@ A region has N villages and H households. A plan visits n villages and approache
 
 That's the usual design effect, corrected for a finite population. The last term is there because some villages give more responses than others, by chance, and some may give none. The national variance adds up the regions', each times the square of its share of households. A margin is z times the square root, rounded up to 0.01. NOTES.md lists what this assumes.
 
+**Where villages differ in size, draw them in proportion to size.** The margins assume that you do. Drawing them with equal chances can turn ±6 into ±8.
+
 The command solves for the cheapest plan in fractions, rounds it, repairs any target that rounding broke, and trims what's spare. If that may be over 1% above the cheapest, it also tries paying for one more village, or household per village, in a region with cuts in the others. With a minimum above two, a plan that may still be that far above gets a second search, from households per village rounded up. The result may not be the very cheapest, so the report says how far above that it can be. That figure compares it with the plan in fractions, so it can be large even for the cheapest plan, as when villages run out at one or two households each.
 
 Up to ten targets are listed as driving the budget. Those with a share of at least 0.05% come first, largest share first. In a survey of up to 50 targets, counting each region's separately, they're followed by any other that would save at least 1% of the plan's cost, largest saving first. With more than 50 targets that isn't looked for, so one that's worth widening can be left off.
@@ -147,6 +149,7 @@ These are only tested:
 - Reading `--confidence`, and turning it into z.
 - That the plan is inexpensive, and that the lower bound is true. Tiny surveys are compared with every possible plan, and single regions of a real size, or pairs in which one runs out of villages, with their cheapest. The bound and its printed figure are also tried at prices from a cent to a trillion.
 - The targets that drive the budget. Shares are compared with shadow prices that are measured by moving each limit, and printed savings with a second run at the wider limit. In the plan in fractions, dropping a target is tested to save no more than its share, with an allowance for rounding. In whole numbers it can save more. The order of the list, and the lines on other targets, are checked on generated surveys.
+- That no row disappears into another's cell, on generated sheets with dittos and wrapped cells in any column, and that a row of totals is refused.
 - Reading the files and printing the report. Surveys are generated, up to the largest counts and prices, and their printed sizes, costs and margins are recomputed from the input. Printed best possible margins are tried as limits. test/large.py audits a report and a refusal for 146 regions.
 - Reading `--budget` and `firm`, and printing the Budget section and `Asked`, including that Spent and Left add up. Generated reports are compared with a second run at their limits, with no budget, and test/large.py audits one for 146 regions.
 - Reading `--min-villages`, printing it, and the note on regions that can't have it. The tests above of costs, bounds, shares, savings and reports are also run with a minimum.
