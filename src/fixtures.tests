@@ -3,6 +3,11 @@ import random
 import ./precision
 import ./survey { Amount, Area, Expectation, Indicator, Percent, Region, Sample, Survey, Target }
 
+// The columns that each file has to have.
+pub const regions_header = "region,villages,households,village_cost,household_cost,nonresponse"
+pub const rates_header = "indicator,region,rate,icc"
+pub const targets_header = "indicator,region,margin"
+
 pub fn sample(villages: Int, per_village: Int) -> Sample { Sample { villages, per_village } }
 
 pub fn region(villages: Int, households: Int) -> Region {

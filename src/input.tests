@@ -1,15 +1,15 @@
-const header = "region,villages,households,village_cost,household_cost,nonresponse"
+import ./fixtures { rates_header, regions_header, targets_header }
 
 fn regions(rows: Str = "Teso,10,250,300,20,5%\nLango,20,900,0,25.50,0%") -> List<Region> {
-  read_regions("{header}\n{rows}")
+  read_regions("{regions_header}\n{rows}")
 }
 
 fn rates(rows: Str = "nets,*,50%,0.1\nwater,*,20%,0.3") -> List<Indicator> {
-  read_rates("indicator,region,rate,icc\n{rows}", regions())
+  read_rates("{rates_header}\n{rows}", regions())
 }
 
 fn targets(rows: Str) -> List<Target> {
-  read_targets("indicator,region,margin\n{rows}", regions(), rates())
+  read_targets("{targets_header}\n{rows}", regions(), rates())
 }
 
 fn mistake_in<T>(read: fn() -> T fails Mistake) -> Text {
@@ -18,8 +18,9 @@ fn mistake_in<T>(read: fn() -> T fails Mistake) -> Text {
 }
 
 test "a region's cells go to the right fields, and a blank cap is no cap" {
-  found =
-    read_regions("{header},max_villages,max_per_village\nTeso,10,250,300,20,5%,4,7\nB,2,2,0,1,0%,,")
+  found = read_regions(
+    "{regions_header},max_villages,max_per_village\nTeso,10,250,300,20,5%,4,7\nB,2,2,0,1,0%,,"
+  )
   expect found[0] == Region {
     name: "Teso",
     villages: 10,
@@ -37,7 +38,7 @@ test "a region's cells go to the right fields, and a blank cap is no cap" {
 test "a region that can't get two villages is refused" {
   wanted = `is "1", but must be a whole number from 2 to a billion`
   expect mistake_in(() => regions("A,1,50,1,1,0%")) == "villages {wanted}"
-  expect mistake_in(() => read_regions("{header},max_villages\nA,5,50,1,1,0%,1"))
+  expect mistake_in(() => read_regions("{regions_header},max_villages\nA,5,50,1,1,0%,1"))
     == "max_villages {wanted}"
 }
 
@@ -107,8 +108,7 @@ test "unknown, repeated and zero targets are refused" {
 }
 
 fn firmness(rows: Str) -> List<Bool> {
-  read_targets("indicator,region,margin,firm\n{rows}", regions(), rates())
-    .map(target => target.is_firm)
+  read_targets("{targets_header},firm\n{rows}", regions(), rates()).map(target => target.is_firm)
 }
 
 test "firm is yes, no or blank, in any letter case" {

@@ -2,32 +2,53 @@
 import tasks
 import server/scenarios { CommandResult, run_command, start_command, write_file }
 import ./fixtures {
-  country, extreme_survey, random_survey, sample, tiny, with_firm_targets, with_minimum,
+  country, extreme_survey, random_survey, rates_header, regions_header, sample, targets_header,
+  tiny, with_firm_targets, with_minimum,
 }
 import ./model
 import ./printed { hundredths, rows_under }
-import ./survey { Amount, Area, Percent, Region, Sample, Target }
+import ./survey { Amount, Area, Cents, Percent, Region, Sample, Target }
+
+data Files { regions: Text, rates: Text, targets: Text }
+
+const file_names = "regions rates targets"
+
+// A test takes all of its steps in one scene. If each run had its own, `--thorough` would damage
+// only the first one's files.
+fn with_tool(scene: fn()) { scenarios.run(main, autostart: false, scene) }
+
+fn write_files(files: Files) {
+  write_file("regions", files.regions)
+  write_file("rates", files.rates)
+  write_file("targets", files.targets)
+}
+
+fn run(files: Files, options: Str = "") -> CommandResult {
+  write_files(files)
+  run_command("{file_names} {options}")
+}
 
 // Neighbors all answer alike, so with a response from each of k of Teso's villages, the variance is
 // 0.25 * (1/k - 1/100). It gives a margin of 10 points at 48.989 responses, or 54.432 villages.
 // In fractions, 53.258 villages of 1.275 households are the cheapest way to that margin.
-const regions_file = """
-  region,villages,households,village_cost,household_cost,nonresponse,max_villages
-  Teso,100,9000,300,20.50,10%,80
-  Ssese,2,1000,500,30,0%,
-  """
+const teso_and_ssese = Files {
+  regions: """
+    {regions_header},max_villages
+    Teso,100,9000,300,20.50,10%,80
+    Ssese,2,1000,500,30,0%,
+    """,
+  rates: "{rates_header}\nnets,*,50%,1\n",
+  targets: "{targets_header}\nnets,*,10%\n",
+}
 
-const rates_file = "indicator,region,rate,icc\nnets,*,50%,1\n"
-const targets_file = "indicator,region,margin\nnets,*,10%\n"
-const arguments = "regions rates targets"
-
-fn with_tool(scene: fn()) {
-  scenarios.run(
-    main,
-    autostart: false,
-    files: [("regions", regions_file), ("rates", rates_file), ("targets", targets_file)],
-    scene,
-  )
+const acholi_and_karamoja = Files {
+  regions: """
+    {regions_header}
+    Acholi,3000,360000,400000,20000,10%
+    Karamoja,2200,240000,900000,25000,10%
+    """,
+  rates: "{rates_header}\nnets,*,60%,0.10\n",
+  targets: "{targets_header}\nnets,*,10%\n",
 }
 
 test "a plan that was worked out by hand" with scenarios {
@@ -57,12 +78,12 @@ test "a plan that was worked out by hand" with scenarios {
     The minimum of two villages in each region takes 9.1%.
 
     """
-  with_tool(() => { expect run_command(arguments) == CommandResult { stdout } })
+  with_tool(() => { expect run(teso_and_ssese) == CommandResult { stdout } })
 }
 
 test "a higher confidence takes more villages" with scenarios {
   with_tool(() => {
-    output = run_command("{arguments} --confidence 99").stdout
+    output = run(teso_and_ssese, "--confidence 99").stdout
     expect output.contains("\nTeso          70 ") and output.contains("at 99% confidence")
   })
 }
@@ -77,11 +98,13 @@ test "each unreachable target is named, and its best possible margin is then acc
     Widen each limit to at least its best possible margin, or raise any caps on the sample.
 
     """
+  too_tight = "{targets_header}\nnets,*,1%\nnets,national,4.4%\n"
+  best_possible = "{targets_header}\nnets,*,4.92%\nnets,national,4.43%\n"
   with_tool(() => {
-    write_file("targets", "indicator,region,margin\nnets,*,1%\nnets,national,4.4%\n")
-    expect run_command(arguments) == CommandResult { exit_code: 1, stderr }
-    write_file("targets", "indicator,region,margin\nnets,*,4.92%\nnets,national,4.43%\n")
-    expect run_command(arguments).stdout.contains("\nTeso          80 ")
+    expect run(Files { ..teso_and_ssese, targets: too_tight })
+      == CommandResult { exit_code: 1, stderr }
+    expect run(Files { ..teso_and_ssese, targets: best_possible }).stdout
+      .contains("\nTeso          80 ")
   })
 }
 
@@ -95,40 +118,37 @@ test "a refusal says so when a best possible margin is too wide to be a limit" w
     A limit must be below ±100, so drop any target whose best margin stays at 100 or more.
 
     """
+  regions = "{regions_header},max_villages,max_per_village\nTeso,100,900000,300,20,60%,2,1"
+  rates = "{rates_header}\nnets,*,50%,0\n"
   with_tool(() => {
-    write_file(
-      "regions",
-      """
-        region,villages,households,village_cost,household_cost,nonresponse,max_villages,max_per_village
-        Teso,100,900000,300,20,60%,2,1
-        """,
-    )
-    write_file("rates", "indicator,region,rate,icc\nnets,*,50%,0\n")
-    expect run_command(arguments) == CommandResult { exit_code: 1, stderr }
+    expect run(Files { ..teso_and_ssese, regions, rates }) == CommandResult { exit_code: 1, stderr }
   })
 }
 
 test "bad input exits with 2, and says where it is" with scenarios {
   with_tool(() => {
+    write_files(teso_and_ssese)
     expect run_command("regions rates x")
       == CommandResult { exit_code: 2, stderr: "allocate: x: no such file or folder\n" }
     expect run_command("regions rates").exit_code == 2
-    expect run_command("{arguments} --confidence 0.95").exit_code == 2
-    write_file("rates", "indicator,region,rate,icc\nnets,*,50%,2\n")
+    expect run(teso_and_ssese, "--confidence 0.95").exit_code == 2
+
+    rates = "{rates_header}\nnets,*,50%,2\n"
     stderr = "allocate: rates: line 2: icc is \"2\", but must be a number from 0 to 1\n"
-    expect run_command(arguments) == CommandResult { exit_code: 2, stderr }
+    expect run(Files { ..teso_and_ssese, rates }) == CommandResult { exit_code: 2, stderr }
   })
 }
 
 test "a reader that goes away ends the tool with 141" with scenarios {
   with_tool(() => {
-    process = start_command(arguments)
+    write_files(teso_and_ssese)
+    process = start_command(file_names)
     process.close_output()
     expect process.wait_for_exit(1m) == 141
   })
 }
 
-fn outcome(files: [Text]) -> Text {
+fn answer_to(files: [Text]) -> Text {
   regions = input.read_regions(files[0]) catch e { return "{e}" }
   indicators = input.read_rates(files[1], regions) catch e { return "{e}" }
   targets = input.read_targets(files[2], regions, indicators) catch e { return "{e}" }
@@ -139,40 +159,33 @@ fn outcome(files: [Text]) -> Text {
 
 // Changes one byte of a valid file, or cuts the file off there.
 test "damaged input doesn't crash or hang the program" (file: u8, position: u16, new_byte: u8?) {
-  var files: List<Text> = [regions_file, rates_file, targets_file]
+  var files: List<Text> = [teso_and_ssese.regions, teso_and_ssese.rates, teso_and_ssese.targets]
   var bytes = copy files[file % 3].bytes
   at = Int(position) % bytes.size
   if new_byte is some(byte) { bytes[at] = byte } else { bytes.truncate(at) }
   files[file % 3] = bytes.utf8_lossy()
   _ = tasks.isolated(
     limits: tasks.Limits { cpu: :total(1s), memory: 1 << 28 },
-    () => outcome(files).size,
+    () => answer_to(files).size,
   )
 }
 
 // The cases of the ticket that added `--budget`.
 
-const capped_regions = """
-  region,villages,households,village_cost,household_cost,nonresponse,max_villages,max_per_village
-  Acholi,3000,360000,400000,20000,10%,60,12
-  Karamoja,2200,240000,900000,25000,10%,20,12
-  """
-
-const plain_targets = "indicator,region,margin\nbed net use,*,12%\nclean water,national,9%\n"
-
-fn firm_targets(nets: Str, water: Str) -> Text {
-  "indicator,region,margin,firm\nbed net use,*,12%,{nets}\nclean water,national,9%,{water}\n"
+const nets_and_water = Files {
+  regions: """
+    {regions_header},max_villages,max_per_village
+    Acholi,3000,360000,400000,20000,10%,60,12
+    Karamoja,2200,240000,900000,25000,10%,20,12
+    """,
+  rates: "{rates_header}\nbed net use,*,60%,0.10\nclean water,*,75%,0.25\n",
+  targets: "{targets_header}\nbed net use,*,12%\nclean water,national,9%\n",
 }
 
-fn run_with_targets(targets: Str, options: Str = "") -> CommandResult {
-  write_file("regions", capped_regions)
-  write_file("rates", "indicator,region,rate,icc\nbed net use,*,60%,0.10\nclean water,*,75%,0.25\n")
-  write_file("targets", targets)
-  run_command("{arguments} {options}")
-}
-
-fn run_with_budget(amount: Str, targets: Str) -> CommandResult {
-  run_with_targets(targets, "--budget {amount}")
+// The same files, with these two cells in the column `firm`.
+fn with_firm(nets: Str, water: Str) -> Files {
+  targets = "{targets_header},firm\nbed net use,*,12%,{nets}\nclean water,national,9%,{water}\n"
+  Files { ..nets_and_water, targets }
 }
 
 test "a short budget widens the limits" with scenarios {
@@ -211,7 +224,7 @@ test "a short budget widens the limits" with scenarios {
 
     """
   with_tool(() => {
-    expect run_with_budget("20,000,000", plain_targets) == CommandResult { stdout }
+    expect run(nets_and_water, "--budget 20,000,000") == CommandResult { stdout }
   })
 }
 
@@ -251,7 +264,7 @@ test "a generous budget tightens each limit, but not past its best possible marg
 
     """
   with_tool(() => {
-    expect run_with_budget("45000000.50", plain_targets) == CommandResult { stdout }
+    expect run(nets_and_water, "--budget 45000000.50") == CommandResult { stdout }
   })
 }
 
@@ -291,7 +304,7 @@ test "a firm limit stays while the others tighten" with scenarios {
 
     """
   with_tool(() => {
-    expect run_with_budget("26,000,000", firm_targets("no", "yes")) == CommandResult { stdout }
+    expect run(with_firm("no", "yes"), "--budget 26,000,000") == CommandResult { stdout }
   })
 }
 
@@ -332,7 +345,7 @@ test "the amount that a refusal names is enough" with scenarios {
 
     """
   with_tool(() => {
-    expect run_with_budget("22,080,000", firm_targets("Yes", "")) == CommandResult { stdout }
+    expect run(with_firm("Yes", ""), "--budget 22,080,000") == CommandResult { stdout }
   })
 }
 
@@ -341,26 +354,26 @@ test "a budget that's too small for the firm targets is refused" with scenarios 
     + "A plan with the firm targets and two villages in each region needs 22,080,000.\n"
   amount = each("0.01", "20,000,000", "22,079,999.99")
   with_tool(() => {
-    expect run_with_budget(amount, firm_targets("Yes", ""))
-      == CommandResult { exit_code: 1, stderr }
+    expect run(with_firm("Yes", ""), "--budget {amount}") == CommandResult { exit_code: 1, stderr }
   })
 }
 
 test "an unreachable target gets the usual refusal, firm or not, whatever the budget"
     with scenarios {
-  targets = each(Text(plain_targets), firm_targets("yes", "")).replace("12%", "8%")
+  reachable = each(nets_and_water, with_firm("yes", ""))
+  files = Files { ..reachable, targets: reachable.targets.replace("12%", "8%") }
   amount = each("1", "20,000,000", "1,000,000,000,000")
   with_tool(() => {
-    refusal = run_with_budget(amount, targets)
+    refusal = run(files, "--budget {amount}")
     expect refusal.exit_code == 1 and refusal.stdout == "" and refusal.stderr.contains("Karamoja")
-    expect refusal == run_with_targets(targets)
+    expect refusal == run(files)
   })
 }
 
 test "without a budget, firm changes nothing" with scenarios {
   with_tool(() => {
-    plain = run_with_targets(plain_targets)
-    expect plain.exit_code == 0 and run_with_targets(firm_targets("yes", "no")) == plain
+    plain = run(nets_and_water)
+    expect plain.exit_code == 0 and run(with_firm("yes", "no")) == plain
   })
 }
 
@@ -368,17 +381,17 @@ test "a bad value of firm is bad input, with or without a budget" with scenarios
   stderr = "allocate: targets: line 2: firm is \"maybe\", but must be yes, no or blank\n"
   options = each("", "--budget 20,000,000")
   with_tool(() => {
-    expect run_with_targets(firm_targets("maybe", ""), options)
-      == CommandResult { exit_code: 2, stderr }
+    expect run(with_firm("maybe", ""), options) == CommandResult { exit_code: 2, stderr }
   })
 }
 
 test "a bad amount is bad input, and the message names the option" with scenarios {
   amount = each("20.000", "0", "0.00", "-5", "0.001", "20,00", "1,000,000,000,000.01", "$5", "")
   with_tool(() => {
-    run = run_with_targets(plain_targets, "--budget={amount}")
-    expect run.exit_code == 2 and run.stdout == ""
-    expect run.stderr.contains("--budget") and run.stderr.contains("must be an amount above 0")
+    outcome = run(nets_and_water, "--budget={amount}")
+    expect outcome.exit_code == 2 and outcome.stdout == ""
+    expect outcome.stderr.contains("--budget")
+      and outcome.stderr.contains("must be an amount above 0")
   })
 }
 
@@ -391,24 +404,11 @@ test "the help shows --budget and firm" with scenarios {
 
 // The cases of the ticket that added `--min-villages`.
 
-const uncapped_regions = """
-  region,villages,households,village_cost,household_cost,nonresponse
-  Acholi,3000,360000,400000,20000,10%
-  Karamoja,2200,240000,900000,25000,10%
-  """
-
-fn run_for_nets(
-  options: Str,
-  targets: Str = "bed net use,*,10%",
-  regions: Str = uncapped_regions,
-) -> CommandResult {
-  write_file("regions", regions)
-  write_file(
-    "rates",
-    "indicator,region,rate,icc\nbed net use,Acholi,60%,0.10\nbed net use,Karamoja,60%,0.01\n",
-  )
-  write_file("targets", "indicator,region,margin\n{targets}\n")
-  run_command("{arguments} {options}")
+// Neighbors are hardly alike in Karamoja, so its target needs only three villages.
+const few_villages_needed = Files {
+  ..acholi_and_karamoja,
+  rates: "{rates_header}\nbed net use,Acholi,60%,0.10\nbed net use,Karamoja,60%,0.01\n",
+  targets: "{targets_header}\nbed net use,*,10%\n",
 }
 
 test "a minimum of 2 is the default" with scenarios {
@@ -440,8 +440,8 @@ test "a minimum of 2 is the default" with scenarios {
 
     """
   with_tool(() => {
-    expect run_for_nets("--min-villages 2") == CommandResult { stdout }
-    expect run_for_nets("") == CommandResult { stdout }
+    expect run(few_villages_needed, "--min-villages 2") == CommandResult { stdout }
+    expect run(few_villages_needed) == CommandResult { stdout }
   })
 }
 
@@ -474,7 +474,7 @@ test "the villages that a minimum adds save interviews" with scenarios {
 
     """
   with_tool(() => {
-    expect run_for_nets("--min-villages 12") == CommandResult { stdout }
+    expect run(few_villages_needed, "--min-villages 12") == CommandResult { stdout }
   })
 }
 
@@ -505,8 +505,10 @@ test "a region with no target gets the minimum too" with scenarios {
     The minimum of 25 villages in each region takes 93.1%.
 
     """
+  targets = "{targets_header}\nbed net use,Acholi,10%\n"
   with_tool(() => {
-    expect run_for_nets("--min-villages 25", "bed net use,Acholi,10%") == CommandResult { stdout }
+    expect run(Files { ..few_villages_needed, targets }, "--min-villages 25")
+      == CommandResult { stdout }
   })
 }
 
@@ -543,7 +545,8 @@ test "a short budget keeps the minimum" with scenarios {
 
     """
   with_tool(() => {
-    expect run_for_nets("--min-villages 12 --budget 22,000,000") == CommandResult { stdout }
+    expect run(few_villages_needed, "--min-villages 12 --budget 22,000,000")
+      == CommandResult { stdout }
   })
 }
 
@@ -551,44 +554,46 @@ test "a budget that's too small for the minimum is refused" with scenarios {
   stderr = "Refused: the budget is too small. "
     + "A plan with the firm targets and 12 villages in each region needs 16,140,000.\n"
   with_tool(() => {
-    expect run_for_nets("--min-villages 12 --budget 16,000,000")
+    expect run(few_villages_needed, "--min-villages 12 --budget 16,000,000")
       == CommandResult { exit_code: 1, stderr }
-    expect run_for_nets("--min-villages 12 --budget 16,140,000").exit_code == 0
+    expect run(few_villages_needed, "--min-villages 12 --budget 16,140,000").exit_code == 0
   })
 }
 
 test "an unreachable target gets the usual refusal, whatever the minimum" with scenarios {
-  targets = "bed net use,Acholi,10%\nbed net use,Karamoja,0.01%"
+  targets = "{targets_header}\nbed net use,Acholi,10%\nbed net use,Karamoja,0.01%\n"
+  files = Files { ..few_villages_needed, targets }
   count = each("12", "1,000,000,000")
   with_tool(() => {
-    refusal = run_for_nets("--min-villages {count}", targets)
+    refusal = run(files, "--min-villages {count}")
     expect refusal.exit_code == 1 and refusal.stdout == "" and refusal.stderr.contains("Karamoja")
-    expect refusal == run_for_nets("", targets)
+    expect refusal == run(files)
   })
 }
 
 test "a bad minimum is bad input, and the message names the option" with scenarios {
   count = each("1", "12.5", "12.0", "0", "-12", "1,2", "1,000,000,001", "1e3", "two", "")
   with_tool(() => {
-    run = run_for_nets("--min-villages={count}")
-    expect run.exit_code == 2 and run.stdout == ""
-    expect run.stderr.contains("--min-villages") and run.stderr.contains("from 2 to a billion")
+    outcome = run(few_villages_needed, "--min-villages={count}")
+    expect outcome.exit_code == 2 and outcome.stdout == ""
+    expect outcome.stderr.contains("--min-villages")
+      and outcome.stderr.contains("from 2 to a billion")
   })
 }
 
 test "a minimum in the thousands is printed with commas" with scenarios {
   option = "--min-villages {each("1200", "1,200")}"
   with_tool(() => {
-    expect run_for_nets(option).stdout
+    expect run(few_villages_needed, option).stdout
       .ends_with(" of 1,200 villages in each region takes 100.0%.\n")
-    expect run_for_nets("{option} --budget 1").stderr
+    expect run(few_villages_needed, "{option} --budget 1").stderr
       .contains(" and 1,200 villages in each region ")
   })
 }
 
 test "a region that can't have the minimum gets all that it may, and is named" with scenarios {
   regions = """
-    region,villages,households,village_cost,household_cost,nonresponse,max_villages
+    {regions_header},max_villages
     Acholi,20,2400,400000,20000,10%,
     Karamoja,2200,240000,900000,25000,10%,12
     """
@@ -599,17 +604,18 @@ test "a region that can't have the minimum gets all that it may, and is named" w
     Karamoja        12
 
     """
+  files = Files { ..few_villages_needed, regions }
   with_tool(() => {
-    run = run_for_nets("--min-villages 21", regions: regions)
-    expect run.exit_code == 0 and run.stderr == "" and note_in(run.stdout) == note
-    expect rows_under(run.stdout, "Sample sizes").map(row => row[1]) == ["20", "12", "32"]
-    enough = run_for_nets("--min-villages 12", regions: regions)
+    outcome = run(files, "--min-villages 21")
+    expect outcome.exit_code == 0 and outcome.stderr == "" and note_in(outcome.stdout) == note
+    expect rows_under(outcome.stdout, "Sample sizes").map(row => row[1]) == ["20", "12", "32"]
+    enough = run(files, "--min-villages 12")
     expect enough.stderr == "" and note_in(enough.stdout) == ""
 
     // That's 20 villages at 420,000 and 12 at 925,000.
     refusal = "Refused: the budget is too small. "
       + "A plan with the firm targets and 21 villages in each region needs 19,500,000.\n"
-    expect run_for_nets("--min-villages 21 --budget 1", regions: regions)
+    expect run(files, "--min-villages 21 --budget 1")
       == CommandResult { exit_code: 1, stderr: refusal + note }
   })
 }
@@ -621,20 +627,6 @@ test "the help shows --min-villages" with scenarios {
 }
 
 // The cases of the ticket on reports that mislead without warning.
-
-const regions_header = "region,villages,households,village_cost,household_cost,nonresponse"
-
-fn run_with_files(
-  regions: Str = uncapped_regions,
-  rates: Str = "indicator,region,rate,icc\nnets,*,60%,0.10\n",
-  targets: Str = targets_file,
-  options: Str = "",
-) -> CommandResult {
-  write_file("regions", regions)
-  write_file("rates", rates)
-  write_file("targets", targets)
-  run_command("{arguments} {options}")
-}
 
 fn line_break_in(file: Str, line: Int) -> CommandResult {
   stderr = "allocate: {file}: line {line}: a quote isn't closed on this line, "
@@ -650,13 +642,13 @@ test "ditto marks are refused in each file, at the row of the first" with scenar
     Karamoja,2200,240000,900000,25000,10%,"
 
     """
-  rates = "indicator,region,rate,icc,notes\nnets,*,60%,0.10,\"\nnets,Karamoja,40%,0.2,\"\n"
+  rates = "{rates_header},notes\nnets,*,60%,0.10,\"\nnets,Karamoja,40%,0.2,\"\n"
   targets = "indicator,region,notes,margin\r\nnets,national,donor,5%\r\n"
     + "nets,Acholi,\",4%\r\nnets,Karamoja,\",8%\r\n"
   with_tool(() => {
-    expect run_with_files(regions) == line_break_in("regions", 3)
-    expect run_with_files(rates: rates) == line_break_in("rates", 2)
-    expect run_with_files(targets: targets) == line_break_in("targets", 3)
+    expect run(Files { ..acholi_and_karamoja, regions }) == line_break_in("regions", 3)
+    expect run(Files { ..acholi_and_karamoja, rates }) == line_break_in("rates", 2)
+    expect run(Files { ..acholi_and_karamoja, targets }) == line_break_in("targets", 3)
   })
 }
 
@@ -666,9 +658,10 @@ test "a row of totals is refused" with scenarios {
     (" GRAND TOTAL ,5200,600000,650000,22500,10%", "GRAND TOTAL"),
   )
   stderr = "allocate: regions: line 4: a region can't be named {name}. Remove any row of totals\n"
-  targets = "indicator,region,margin\nnets,national,5%\n"
+  targets = "{targets_header}\nnets,national,5%\n"
+  regions = "{acholi_and_karamoja.regions}\n{row}\n"
   with_tool(() => {
-    expect run_with_files("{uncapped_regions}\n{row}\n", targets: targets)
+    expect run(Files { ..acholi_and_karamoja, regions, targets })
       == CommandResult { exit_code: 2, stderr }
   })
 }
@@ -698,8 +691,9 @@ test "a region may have Total in its name, and quoted cells on one line" with sc
     The minimum of two villages in each region takes 7.8%.
 
     """
+  regions = "{regions_header},notes\n{row}\n"
   with_tool(() => {
-    expect run_with_files("{regions_header},notes\n{row}\n") == CommandResult { stdout }
+    expect run(Files { ..acholi_and_karamoja, regions }) == CommandResult { stdout }
   })
 }
 
@@ -710,8 +704,8 @@ test "the cost of the unlisted targets is given for each indicator" with scenari
     regions += "D{number},500,75000,{travel},20000,10%\n"
   }
 
-  rates = "indicator,region,rate,icc\nwater,*,75%,0.3\nnets,*,50%,0.05\n"
-  targets = "indicator,region,margin\nwater,*,10%\nnets,*,7%\n"
+  rates = "{rates_header}\nwater,*,75%,0.3\nnets,*,50%,0.05\n"
+  targets = "{targets_header}\nwater,*,10%\nnets,*,7%\n"
   stdout = """
     Sample sizes
     Region  Villages  Per village  Households  Expected responses
@@ -809,21 +803,18 @@ test "the cost of the unlisted targets is given for each indicator" with scenari
 
     """
   with_tool(() => {
-    expect run_with_files(regions, rates, targets) == CommandResult { stdout }
+    expect run(Files { regions, rates, targets }) == CommandResult { stdout }
   })
-}
-
-fn run_for_island(options: Str = "") -> CommandResult {
-  run_with_files(
-    "{regions_header}\nIsland,20,2000,20000,25000,0%\n",
-    "indicator,region,rate,icc\nnets,*,60%,0.05\nwater,*,30%,0.4\n",
-    "indicator,region,margin,firm\nnets,*,10%,yes\nwater,*,7.5%,yes\n",
-    options,
-  )
 }
 
 test "a target with no share is listed if widening it saves, with or without a budget"
     with scenarios {
+  island = Files {
+    regions: "{regions_header}\nIsland,20,2000,20000,25000,0%\n",
+    rates: "{rates_header}\nnets,*,60%,0.05\nwater,*,30%,0.4\n",
+    targets: "{targets_header},firm\nnets,*,10%,yes\nwater,*,7.5%,yes\n",
+  }
+
   stdout = """
     Sample sizes
     Region  Villages  Per village  Households  Expected responses
@@ -851,8 +842,8 @@ test "a target with no share is listed if widening it saves, with or without a b
 
     """
   with_tool(() => {
-    expect run_for_island() == CommandResult { stdout }
-    expect rows_under(run_for_island("--budget 10,000,000,000").stdout, "Targets that drive")
+    expect run(island) == CommandResult { stdout }
+    expect rows_under(run(island, "--budget 10,000,000,000").stdout, "Targets that drive")
       == rows_under(stdout, "Targets that drive")
   })
 }
@@ -894,7 +885,8 @@ test "a saved report ends with the regions that can't have the minimum" with sce
 
     """
   with_tool(() => {
-    expect run_with_files(regions, options: "--min-villages 25") == CommandResult { stdout }
+    expect run(Files { ..acholi_and_karamoja, regions }, "--min-villages 25")
+      == CommandResult { stdout }
   })
 }
 
@@ -936,29 +928,32 @@ fn names_of(indicator: Int, area: Area) -> List<Text> {
   ["i{indicator}", if area is :region(at) { "r{at}" } else { "national" }]
 }
 
-fn run_on(survey: Survey, options: Str = "") -> CommandResult {
-  var regions = "region,villages,households,village_cost,household_cost,nonresponse,"
-    + "max_villages,max_per_village\n"
+fn files_of(survey: Survey) -> Files {
+  var regions = "{regions_header},max_villages,max_per_village\n"
   for region in survey.regions { regions += region_row(region) }
 
-  var rates = "indicator,region,rate,icc\n"
+  var rates = "{rates_header}\n"
   for indicator in survey.indicators {
     for at, expected in indicator.by_region {
       rates += "{indicator.name},r{at},{(100.0 * expected.rate).to_fixed(2)}%,{expected.icc}\n"
     }
   }
 
-  var targets = "indicator,region,margin,firm\n"
+  var targets = "{targets_header},firm\n"
   for target in survey.targets {
     firm = if target.is_firm { "yes" } else { "" }
     targets += "{names_of(target.indicator, target.area).join(",")},{target.limit}%,{firm}\n"
   }
 
-  write_file("regions", regions)
-  write_file("rates", rates)
-  write_file("targets", targets)
-  minimum: Text = if survey.min_villages > 2 { "--min-villages {survey.min_villages}" } else { "" }
-  run_command("{arguments} {options} {minimum}")
+  Files { regions, rates, targets }
+}
+
+// A survey's minimum isn't in its files, so it goes on the command line, with any budget.
+fn outcome_of(survey: Survey, available: Cents? = none) -> CommandResult {
+  var options = ""
+  if available is some(cents) { options += " --budget {Amount.units(Int(cents))}" }
+  if survey.min_villages > 2 { options += " --min-villages {survey.min_villages}" }
+  run(files_of(survey), options)
 }
 
 // Checks the sample sizes against what exists, and returns them.
@@ -1028,13 +1023,13 @@ test "the sizes, costs and margins that are printed follow from the files" with 
     for seed in 0..40 {
       survey = generated(kind, seed)
       if survey.targets.is_empty() { continue }
-      run = run_on(survey)
-      expect run.exit_code == if model.meets_all(survey, survey.largest_plan()) { 0 } else { 1 }
-      if run.exit_code == 1 { continue }
+      outcome = outcome_of(survey)
+      expect outcome.exit_code == if model.meets_all(survey, survey.largest_plan()) { 0 } else { 1 }
+      if outcome.exit_code == 1 { continue }
 
-      plan = audit_samples(survey, run.stdout)
-      audit_costs(survey, plan, run.stdout)
-      audit_margins(survey, plan, run.stdout)
+      plan = audit_samples(survey, outcome.stdout)
+      audit_costs(survey, plan, outcome.stdout)
+      audit_margins(survey, plan, outcome.stdout)
       planned += 1
     }
 
@@ -1051,21 +1046,21 @@ fn note_in(report: Str) -> Text {
 test "a report by itself names just the regions that are below the minimum, with or without a budget"
     with scenarios {
   kind = each(Kind.country, :country_with_minimum, :extreme_with_minimum)
-  options = each("", "--budget 100,000,000")
+  available: Cents? = each(none, 100_000_000 * 100)
   with_tool(() => {
     var noted = 0
     for seed in 0..40 {
       survey = generated(kind, seed)
-      run = run_on(survey, options)
-      if run.exit_code != 0 { continue }
+      outcome = outcome_of(survey, available)
+      if outcome.exit_code != 0 { continue }
 
-      expect run.stderr == ""
-      short = rows_under(run.stdout, "Sample sizes")[..survey.regions.size]
+      expect outcome.stderr == ""
+      short = rows_under(outcome.stdout, "Sample sizes")[..survey.regions.size]
         .filter(row => printed.count(row[1]) < survey.min_villages)
       if short.is_empty() {
-        expect note_in(run.stdout) == ""
+        expect note_in(outcome.stdout) == ""
       } else {
-        expect rows_under(note_in(run.stdout), "Note:") == short.map(row => copy row[..2])
+        expect rows_under(note_in(outcome.stdout), "Note:") == short.map(row => copy row[..2])
         noted += 1
       }
     }
@@ -1095,7 +1090,7 @@ test "each printed saving is what a second run at the wider limit saves" with sc
     var savings = 0
     for seed in 0..25 {
       survey = generated(kind, seed)
-      first = run_on(survey)
+      first = outcome_of(survey)
       if first.exit_code != 0 { continue }
 
       cost = total_cost(survey, first.stdout)
@@ -1106,7 +1101,7 @@ test "each printed saving is what a second run at the wider limit saves" with sc
         expect hundredths(row[2]) == units
         expect hundredths(row[4]) == min(units + units.ceil_div(10), 9999)
 
-        second = run_on(with_limit(survey, at, hundredths(row[4])))
+        second = outcome_of(with_limit(survey, at, hundredths(row[4])))
         expect hundredths(row[5]) == max(cost - total_cost(survey, second.stdout), 0)
         if hundredths(row[5]) > 0 { savings += 1 }
       }
@@ -1117,18 +1112,16 @@ test "each printed saving is what a second run at the wider limit saves" with sc
 }
 
 test "the report accounts for the cost that no listed target drives" with scenarios {
+  targets = "{targets_header}\nnets,*,99%\n"
   with_tool(() => {
-    write_file("targets", "indicator,region,margin\nnets,*,99%\n")
-    expect run_command(arguments).stdout.ends_with(
+    expect run(Files { ..teso_and_ssese, targets }).stdout.ends_with(
       "budget\nNone stands out.\nThe minimum of two villages in each region takes 100.0%.\n"
     )
 
     // Each of twelve regions takes 49 villages, of which two are its minimum.
-    var regions = "region,villages,households,village_cost,household_cost,nonresponse\n"
+    var regions = "{regions_header}\n"
     for at in 0..12 { regions += "r{at},100,9000,300,20,0%\n" }
-    write_file("regions", regions)
-    write_file("targets", targets_file)
-    rows = rows_under(run_command(arguments).stdout, "Targets that drive")
+    rows = rows_under(run(Files { ..teso_and_ssese, regions }).stdout, "Targets that drive")
     expect rows.size == 12 and rows[..10].all(row => row[3] == "8.0%")
     expect rows[10].join(" ") == "Other targets for nets take 16.0% of the cost."
     expect rows[11].last() == "4.1%."
@@ -1146,7 +1139,7 @@ test "each best possible margin is accepted as a limit, and a hundredth less is 
       missed = survey.targets.filter(each => not model.meets(survey, each, survey.largest_plan()))
       if missed.is_empty() { continue }
 
-      refusal = run_on(survey)
+      refusal = outcome_of(survey)
       expect refusal.exit_code == 1 and refusal.stdout == ""
       rows = rows_under(refusal.stderr, "Refused").filter(row => row[2].starts_with("±"))
       expect rows.map(row => target_in(row, survey)).sorted().map(at => survey.targets[at])
@@ -1156,9 +1149,9 @@ test "each best possible margin is accepted as a limit, and a hundredth less is 
         survey = with_limit(survey, target_in(row, survey), hundredths(row[3]))
       }
 
-      expect run_on(survey).exit_code == 0
+      expect outcome_of(survey).exit_code == 0
       for row in rows {
-        narrower = run_on(with_limit(survey, target_in(row, survey), hundredths(row[3]) - 1))
+        narrower = outcome_of(with_limit(survey, target_in(row, survey), hundredths(row[3]) - 1))
         expect narrower.exit_code == 1
         expect rows_under(narrower.stderr, "Refused")[0][..2] == row[..2]
         checked += 1
@@ -1167,10 +1160,6 @@ test "each best possible margin is accepted as a limit, and a hundredth less is 
 
     expect checked >= 20
   })
-}
-
-fn run_within(survey: Survey, cents: i128) -> CommandResult {
-  run_on(survey, "--budget {Amount.units(Int(cents))}")
 }
 
 // Checks the column Asked, and returns the survey with the limits that the report shows.
@@ -1203,38 +1192,38 @@ test "a report with a budget adds up, and is the one that its limits get without
     var fitted = 0, refusals = 0
     for seed in 0..25 {
       survey = with_firm_targets(generated(kind, seed), seed)
-      plain = run_on(survey)
+      plain = outcome_of(survey)
       if plain.exit_code != 0 { continue }
 
       // Twice the cost has to be an amount that can be entered.
       cost = total_cost(survey, plain.stdout)
       if 2 * cost > 100_000_000_000_000 { continue }
       for offered in [cost / 2, cost, 2 * cost] {
-        var available = offered, run = run_within(survey, offered)
-        if run.exit_code == 1 {
-          (refusal, note) = run.stderr.cut('\n')
+        var available = offered, outcome = outcome_of(survey, offered)
+        if outcome.exit_code == 1 {
+          (refusal, note) = outcome.stderr.cut('\n')
           expect note == note_in(plain.stdout)
 
           needed = refusal.words().last() else panic("a refusal has a message")
           available = hundredths(needed.trim_suffix("."))
-          expect run.stdout == "" and offered < available <= cost
-          expect run_within(survey, available - 1) == run
-          run = run_within(survey, available)
+          expect outcome.stdout == "" and offered < available <= cost
+          expect outcome_of(survey, available - 1) == outcome
+          outcome = outcome_of(survey, available)
           refusals += 1
         }
 
         is_short = survey.largest_plan().any(largest => largest.villages < survey.min_villages)
-        expect run.exit_code == 0 and run.stderr == ""
-        expect note_in(run.stdout) == if is_short { note_in(plain.stdout) } else { "" }
-        [stated, spent, left, scale] = rows_under(run.stdout, "Budget")[0].map(hundredths)
+        expect outcome.exit_code == 0 and outcome.stderr == ""
+        expect note_in(outcome.stdout) == if is_short { note_in(plain.stdout) } else { "" }
+        [stated, spent, left, scale] = rows_under(outcome.stdout, "Budget")[0].map(hundredths)
           else panic("the budget has four figures")
         expect stated == available and spent + left == available and left >= 0
-        expect spent == total_cost(survey, run.stdout)
+        expect spent == total_cost(survey, outcome.stdout)
         expect (scale <= 10_000) == (cost <= available)
 
-        scaled = audit_limits(survey, run.stdout)
-        audit_margins(scaled, audit_samples(survey, run.stdout), run.stdout)
-        expect without_budget(run.stdout) == run_on(scaled).stdout
+        scaled = audit_limits(survey, outcome.stdout)
+        audit_margins(scaled, audit_samples(survey, outcome.stdout), outcome.stdout)
+        expect without_budget(outcome.stdout) == outcome_of(scaled).stdout
         fitted += 1
       }
     }
@@ -1245,7 +1234,7 @@ test "a report with a budget adds up, and is the one that its limits get without
 
 test "a budget buys wider limits at a higher confidence" with scenarios {
   with_tool(() => {
-    output = run_with_targets(plain_targets, "--budget 20,000,000 --confidence 98").stdout
+    output = run(nets_and_water, "--budget 20,000,000 --confidence 98").stdout
     expect printed.count(rows_under(output, "Budget")[0][3]) > 125
     expect output.contains("at 98% confidence")
   })
