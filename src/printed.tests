@@ -20,3 +20,9 @@ pub fn rows_under(text: Str, title: Str) -> List<List<Text>> {
 
   rows
 }
+
+// What follows the line on the minimum.
+pub fn note_in(report: Str) -> Text {
+  (_, some(rest)) = report.cut_text("\nThe minimum of ") else panic("the minimum is missing")
+  rest.cut('\n').1 else panic("the line has an end")
+}
