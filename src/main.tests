@@ -46,6 +46,11 @@ pub const acholi_and_karamoja = Files {
   targets: "{targets_header}\nnets,*,10%\n",
 }
 
+pub const fewer_nets_in_karamoja = Files {
+  ..acholi_and_karamoja,
+  rates: "{rates_header}\nnets,Acholi,60%,0.1\nnets,Karamoja,40%,0.12\n",
+}
+
 test "bad input exits with 2, and says where it is" with scenarios {
   with_tool(() => {
     write_files(teso_and_ssese)

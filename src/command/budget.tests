@@ -1,7 +1,7 @@
 // Worked examples of `--budget` and of firm targets.
 import server/scenarios { CommandResult, run_command }
 import ../fixtures { rates_header, regions_header, targets_header }
-import ../main { Files, run, with_tool }
+import ../main { Files, fewer_nets_in_karamoja, run, with_tool }
 import ../printed { rows_under }
 
 const nets_and_water = Files {
@@ -145,6 +145,83 @@ test "a firm limit stays while the others tighten" with scenarios {
     """
   with_tool(() => {
     expect run(with_firm("no", "yes"), "--budget 26,000,000") == CommandResult { stdout }
+  })
+}
+
+test "if every target is firm, the scale is 100% and the rest of the money is left" with scenarios {
+  files = Files { ..fewer_nets_in_karamoja, targets: "{targets_header},firm\nnets,*,10%,yes\n" }
+  stdout = """
+    Budget
+      Available       Spent        Left  Scale
+    100,000,000  32,800,000  67,200,000   100%
+
+    Sample sizes
+    Region    Villages  Per village  Households  Expected responses
+    Acholi          15           16         240                 216
+    Karamoja        16           19         304                 273
+    Total           31                      544                 489
+
+    Costs
+    Region        Travel  Interviews       Total
+    Acholi     6,000,000   4,800,000  10,800,000
+    Karamoja  14,400,000   7,600,000  22,000,000
+    Total     20,400,000  12,400,000  32,800,000
+    This is at most 1.16% above the cheapest plan that meets the targets.
+
+    Margins of error, in points, at 95% confidence
+    Indicator  Area      Margin   Limit   Asked
+    nets       national   ±7.20    none    none
+    nets       Acholi    ±10.00  ±10.00  ±10.00
+    nets       Karamoja   ±9.94  ±10.00  ±10.00
+
+    Targets that drive the budget
+    Indicator  Area       Limit  Share of cost  Widened to  Would save
+    nets       Karamoja  ±10.00          61.4%      ±11.00   3,800,000
+    nets       Acholi    ±10.00          30.4%      ±11.00   1,700,000
+    The minimum of two villages in each region takes 8.2%.
+
+    """
+  with_tool(() => {
+    expect run(files, "--budget 100,000,000.00") == CommandResult { stdout }
+  })
+}
+
+test "a region's own row isn't firm just because the * row is" with scenarios {
+  targets = "{targets_header},firm\nnets,*,10%,yes\nnets,Karamoja,10%,\n"
+  stdout = """
+    Budget
+     Available       Spent     Left  Scale
+    24,000,000  23,800,000  200,000   130%
+
+    Sample sizes
+    Region    Villages  Per village  Households  Expected responses
+    Acholi          15           16         240                 216
+    Karamoja        10           16         160                 144
+    Total           25                      400                 360
+
+    Costs
+    Region        Travel  Interviews       Total
+    Acholi     6,000,000   4,800,000  10,800,000
+    Karamoja   9,000,000   4,000,000  13,000,000
+    Total     15,000,000   8,800,000  23,800,000
+    This is at most 0.82% above the cheapest plan that meets the targets.
+
+    Margins of error, in points, at 95% confidence
+    Indicator  Area      Margin   Limit   Asked
+    nets       national   ±7.93    none    none
+    nets       Acholi    ±10.00  ±10.00  ±10.00
+    nets       Karamoja  ±12.94  ±13.00  ±10.00
+
+    Targets that drive the budget
+    Indicator  Area       Limit  Share of cost  Widened to  Would save
+    nets       Karamoja  ±13.00          46.8%      ±14.30   2,200,000
+    nets       Acholi    ±10.00          41.8%      ±11.00   1,700,000
+    The minimum of two villages in each region takes 11.3%.
+
+    """
+  with_tool(() => {
+    expect run(Files { ..fewer_nets_in_karamoja, targets }, "--budget 24,000,000")
+      == CommandResult { stdout }
   })
 }
 

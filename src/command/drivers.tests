@@ -1,7 +1,7 @@
 // Worked examples of the report's section on the targets that drive the budget.
 import server/scenarios { CommandResult }
 import ../fixtures { rates_header, regions_header, targets_header }
-import ../main { Files, run, teso_and_ssese, with_tool }
+import ../main { Files, acholi_and_karamoja, run, teso_and_ssese, with_tool }
 import ../printed { rows_under }
 
 test "a target with no share is listed if widening it saves, with or without a budget"
@@ -42,6 +42,38 @@ test "a target with no share is listed if widening it saves, with or without a b
     expect run(island) == CommandResult { stdout }
     expect rows_under(run(island, "--budget 10,000,000,000").stdout, "Targets that drive")
       == rows_under(stdout, "Targets that drive")
+  })
+}
+
+test "no target stands out if the smallest plan meets them all" with scenarios {
+  targets = "{targets_header}\nnets,Acholi,80%\nnets,Karamoja,80%\n"
+  stdout = """
+    Sample sizes
+    Region    Villages  Per village  Households  Expected responses
+    Acholi           2            1           2                   1
+    Karamoja         2            1           2                   1
+    Total            4                        4                   2
+
+    Costs
+    Region       Travel  Interviews      Total
+    Acholi      800,000      40,000    840,000
+    Karamoja  1,800,000      50,000  1,850,000
+    Total     2,600,000      90,000  2,690,000
+    This is at most 0.00% above the cheapest plan that meets the targets.
+
+    Margins of error, in points, at 95% confidence
+    Indicator  Area      Margin   Limit
+    nets       national  ±51.61    none
+    nets       Acholi    ±71.57  ±80.00
+    nets       Karamoja  ±71.57  ±80.00
+
+    Targets that drive the budget
+    None stands out.
+    The minimum of two villages in each region takes 100.0%.
+
+    """
+  with_tool(() => {
+    expect run(Files { ..acholi_and_karamoja, targets }) == CommandResult { stdout }
   })
 }
 

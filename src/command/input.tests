@@ -3,6 +3,62 @@ import server/scenarios { CommandResult }
 import ../fixtures { rates_header, regions_header, targets_header }
 import ../main { Files, acholi_and_karamoja, run, with_tool }
 
+test "a spreadsheet's export is read, whatever its order of columns, letter case and padding"
+    with scenarios {
+  region_lines = [
+    "\u{feff}Households, Region ,Villages,Nonresponse,Village_Cost,Household_Cost,Max_Villages,Notes,",
+    `"360,000",Acholi,"3,000",10.000%,"400,000","20,000",5000,a cap above what exists,`,
+    `,,,,,,,,`,
+    `"240,000", Karamoja ,"2,200",10%,"900,000.00","25,000",,,`,
+  ]
+  files = Files {
+    regions: region_lines.join("\r\n") + "\r\n",
+    rates: "Region,Indicator,ICC,Rate\r\nKARAMOJA,Nets,0.12,40%\r\n*,nets,0.1,60%\r\n",
+    targets: "Margin,Indicator,Region\r\n12%,NETS,karamoja\r\n10%,nets,*\r\n",
+  }
+
+  stdout = """
+    Sample sizes
+    Region    Villages  Per village  Households  Expected responses
+    Acholi          15           16         240                 216
+    Karamoja        11           19         209                 188
+    Total           26                      449                 404
+
+    Costs
+    Region        Travel  Interviews       Total
+    Acholi     6,000,000   4,800,000  10,800,000
+    Karamoja   9,900,000   5,225,000  15,125,000
+    Total     15,900,000  10,025,000  25,925,000
+    This is at most 0.37% above the cheapest plan that meets the targets.
+
+    Margins of error, in points, at 95% confidence
+    Indicator  Area      Margin   Limit
+    Nets       national   ±7.69    none
+    Nets       Acholi    ±10.00  ±10.00
+    Nets       Karamoja  ±11.99  ±12.00
+
+    Targets that drive the budget
+    Indicator  Area       Limit  Share of cost  Widened to  Would save
+    Nets       Karamoja  ±12.00          51.2%      ±13.20   2,525,000
+    Nets       Acholi    ±10.00          38.4%      ±11.00   1,700,000
+    The minimum of two villages in each region takes 10.4%.
+
+    """
+  with_tool(() => { expect run(files) == CommandResult { stdout } })
+}
+
+test "a misspelled column is refused, so that its cap isn't lost" with scenarios {
+  regions = """
+    {regions_header},max_vilages,max_per_village
+    Acholi,3000,360000,400000,20000,10%,,
+    Karamoja,2200,240000,900000,25000,10%,20,
+    """
+  stderr = "allocate: regions: the column \"max_vilages\" is unknown\n"
+  with_tool(() => {
+    expect run(Files { ..acholi_and_karamoja, regions }) == CommandResult { exit_code: 2, stderr }
+  })
+}
+
 fn line_break_in(file: Str, line: Int) -> CommandResult {
   stderr = "allocate: {file}: line {line}: a quote isn't closed on this line, "
     + "and a cell can't hold a line break. A ditto mark (\") counts as a quote\n"

@@ -1,7 +1,7 @@
 // Worked examples of `--min-villages`, and of the note on regions that can't have it.
 import server/scenarios { CommandResult, run_command }
 import ../fixtures { rates_header, regions_header, targets_header }
-import ../main { Files, acholi_and_karamoja, run, with_tool }
+import ../main { Files, acholi_and_karamoja, fewer_nets_in_karamoja, run, with_tool }
 import ../printed { note_in, rows_under }
 
 // Neighbors are hardly alike in Karamoja, so its target needs only three villages.
@@ -210,12 +210,13 @@ test "a region that can't have the minimum gets all that it may, and is named" w
   })
 }
 
+const karamoja_capped = """
+  {regions_header},max_villages
+  Acholi,3000,360000,400000,20000,10%,
+  Karamoja,2200,240000,900000,25000,10%,20
+  """
+
 test "a saved report ends with the regions that can't have the minimum" with scenarios {
-  regions = """
-    {regions_header},max_villages
-    Acholi,3000,360000,400000,20000,10%,
-    Karamoja,2200,240000,900000,25000,10%,20
-    """
   stdout = """
     Sample sizes
     Region    Villages  Per village  Households  Expected responses
@@ -247,8 +248,23 @@ test "a saved report ends with the regions that can't have the minimum" with sce
 
     """
   with_tool(() => {
-    expect run(Files { ..acholi_and_karamoja, regions }, "--min-villages 25")
+    expect run(Files { ..acholi_and_karamoja, regions: karamoja_capped }, "--min-villages 25")
       == CommandResult { stdout }
+  })
+}
+
+test "a budget's refusal ends with the regions that can't have the minimum" with scenarios {
+  files = Files { ..fewer_nets_in_karamoja, regions: karamoja_capped }
+  stderr = """
+    Refused: the budget is too small. A plan with the firm targets and 25 villages in each region needs 29,000,000.
+    Note: these regions get fewer than 25 villages, since no more exist or are allowed.
+    Region    Villages
+    Karamoja        20
+
+    """
+  with_tool(() => {
+    expect run(files, "--min-villages 25 --budget 20,000,000")
+      == CommandResult { exit_code: 1, stderr }
   })
 }
 

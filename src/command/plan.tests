@@ -1,6 +1,7 @@
 // Worked examples of a plan and its report, with no budget and the usual minimum.
 import server/scenarios { CommandResult }
-import ../main { run, teso_and_ssese, with_tool }
+import ../fixtures { rates_header, regions_header, targets_header }
+import ../main { Files, run, teso_and_ssese, with_tool }
 
 test "a plan that was worked out by hand" with scenarios {
   stdout = """
@@ -36,5 +37,48 @@ test "a higher confidence takes more villages" with scenarios {
   with_tool(() => {
     output = run(teso_and_ssese, "--confidence 99").stdout
     expect output.contains("\nTeso          70 ") and output.contains("at 99% confidence")
+  })
+}
+
+test "a confidence, prices and nonresponse may have decimals" with scenarios {
+  files = Files {
+    regions: """
+      {regions_header},max_villages,max_per_village
+      Teso,1500,210000,110.50,4.75,8%,,
+      Bugisu,2100,260000,140,5.20,12.50%,,
+      """,
+    rates: "{rates_header}\nclinic access,Teso,70%,0.2\nclinic access,Bugisu,55%,0.15\n",
+    targets: "{targets_header}\nclinic access,Teso,10%\nclinic access,Bugisu,12%\n",
+  }
+
+  stdout = """
+    Sample sizes
+    Region  Villages  Per village  Households  Expected responses
+    Teso          28           13         364                 334
+    Bugisu        19           14         266                 232
+    Total         47                      630                 566
+
+    Costs
+    Region    Travel  Interviews     Total
+    Teso    3,094.00    1,729.00  4,823.00
+    Bugisu  2,660.00    1,383.20  4,043.20
+    Total   5,754.00    3,112.20  8,866.20
+    This is at most 1.05% above the cheapest plan that meets the targets.
+
+    Margins of error, in points, at 97.5% confidence
+    Indicator      Area      Margin   Limit
+    clinic access  national   ±8.00    none
+    clinic access  Teso       ±9.99  ±10.00
+    clinic access  Bugisu    ±11.99  ±12.00
+
+    Targets that drive the budget
+    Indicator      Area     Limit  Share of cost  Widened to  Would save
+    clinic access  Teso    ±10.00          51.8%      ±11.00      873.00
+    clinic access  Bugisu  ±12.00          42.3%      ±13.20      638.40
+    The minimum of two villages in each region takes 5.9%.
+
+    """
+  with_tool(() => {
+    expect run(files, "--confidence 97.5") == CommandResult { stdout }
   })
 }

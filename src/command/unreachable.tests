@@ -34,8 +34,10 @@ test "a refusal says so when a best possible margin is too wide to be a limit" w
 
     """
   regions = "{regions_header},max_villages,max_per_village\nTeso,100,900000,300,20,60%,2,1"
-  rates = "{rates_header}\nnets,*,50%,0\n"
+  area = each("*", "Teso")
+  rates = "{rates_header}\nnets,{area},50%,0\n"
+  targets = "{targets_header}\nnets,{area},10%\n"
   with_tool(() => {
-    expect run(Files { ..teso_and_ssese, regions, rates }) == CommandResult { exit_code: 1, stderr }
+    expect run(Files { regions, rates, targets }) == CommandResult { exit_code: 1, stderr }
   })
 }
