@@ -1,6 +1,6 @@
 import ./fixtures {
-  Scale, country, extreme_survey, random_survey, region, sample, short_of_villages, survey_of, tiny,
-  with_minimum,
+  Ranges, country, extreme_survey, random_survey, region, sample, short_of_villages, survey_of,
+  tiny, with_minimum,
 }
 import ./model
 import ./survey { Expectation, Indicator, Region }
@@ -118,7 +118,7 @@ test "nothing is spare in a region that barely affects the national margin" {
 // The search is local, so a distant sample that happens to round well can be a little cheaper.
 test "in a single region of a real size, no sample that's 1% cheaper meets the targets" {
   seed = each(0..300)
-  plain = random_survey(seed, Scale { ..country, regions: 1 })
+  plain = random_survey(seed, Ranges { ..country, regions: 1 })
   survey = each(plain, with_minimum(plain, seed))
   found = allocate(survey) catch _ { return }
   largest = survey.regions[0].largest_sample()

@@ -169,14 +169,15 @@ fn Move.keeps_regional_targets(self, survey: Survey, loads: [F64]) -> Bool {
   )
 }
 
-// The cheapest move in another region that makes up for a cut, if one costs less than `budget`.
-fn Draft.cheapest_offset(self, cut: Move, budget: Cents) -> Move? {
+// The cheapest move in another region that makes up for a cut, if one costs less than
+// `cost_to_beat`.
+fn Draft.cheapest_offset(self, cut: Move, cost_to_beat: Cents) -> Move? {
   claim if result is some(move) { @offers(move) }
 
   var loads = copy @loads
   for each in cut.changes { loads[each.target] += each.change }
 
-  var best: Move? = none, best_cost = budget
+  var best: Move? = none, best_cost = cost_to_beat
   for at, moves in @moves {
     if at == cut.region { continue }
     for move in moves {

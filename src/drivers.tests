@@ -1,5 +1,5 @@
 import ./fixtures {
-  Scale, all_villages_needed, close_limits, country, extreme_survey, random_survey, region, sample,
+  Ranges, all_villages_needed, close_limits, country, extreme_survey, random_survey, region, sample,
   survey_of, tiny, with_minimum,
 }
 import ./model
@@ -238,7 +238,7 @@ test "an indicator is mentioned from 0.05% up, and the largest comes first" {
 test "all that an indicator costs is in the list, or in a line that names it" {
   var several = 0
   for seed in 0..40 {
-    survey = random_survey(seed, Scale { ..country, regions: 30, min_limit: 300 })
+    survey = random_survey(seed, Ranges { ..country, regions: 30, min_limit: 300 })
     planned = allocation.allocate(survey) catch _ { continue }
     listed = find(survey, planned).largest.map(driver => driver.target)
     var unlisted = survey.indicators.map(indicator => (indicator.name, 0.0))

@@ -28,10 +28,10 @@ pub fn survey_of(regions: [Region], rate: F64, icc: F64, targets: [Target] = [])
 }
 
 // The ranges from which a random survey is drawn. Limits are in hundredths of a point.
-pub data Scale { regions: Int, villages: Int, village_size: Int, min_limit: Int, max_limit: Int }
+pub data Ranges { regions: Int, villages: Int, village_size: Int, min_limit: Int, max_limit: Int }
 
 // Small enough to try every plan.
-pub const tiny = Scale {
+pub const tiny = Ranges {
   regions: 3,
   villages: 8,
   village_size: 6,
@@ -39,7 +39,7 @@ pub const tiny = Scale {
   max_limit: 4500,
 }
 
-pub const country = Scale {
+pub const country = Ranges {
   regions: 8,
   villages: 9000,
   village_size: 200,
@@ -47,15 +47,15 @@ pub const country = Scale {
   max_limit: 800,
 }
 
-pub fn random_survey(seed: Int, scale: Scale) -> Survey {
+pub fn random_survey(seed: Int, ranges: Ranges) -> Survey {
   var rng = random.new(seed)
-  regions = List.filled_by(1 + rng.below(scale.regions), _ => random_region(edit rng, scale))
+  regions = List.filled_by(1 + rng.below(ranges.regions), _ => random_region(edit rng, ranges))
   var indicators = List<Indicator>(), targets = List<Target>()
   for indicator in 0..1 + rng.below(3) {
     by_region = regions.map(_ => random_expectation(edit rng))
     indicators.push(Indicator { name: "indicator {indicator}", by_region })
     for at in 0..=regions.size {
-      units = scale.min_limit + rng.below(scale.max_limit - scale.min_limit)
+      units = ranges.min_limit + rng.below(ranges.max_limit - ranges.min_limit)
       if at == regions.size {
         targets.push(Target { indicator, area: :national, limit: Percent.units(units) })
       } else if rng.below(2) == 0 {
@@ -67,15 +67,15 @@ pub fn random_survey(seed: Int, scale: Scale) -> Survey {
   Survey { regions, indicators, targets, z_score: 1.96 }
 }
 
-fn random_region(edit rng: random.Rng, scale: Scale) -> Region {
-  villages = 2 + rng.below(scale.villages - 1)
+fn random_region(edit rng: random.Rng, ranges: Ranges) -> Region {
+  villages = 2 + rng.below(ranges.villages - 1)
   Region {
-    ..region(villages, villages + rng.below(villages * scale.village_size)),
+    ..region(villages, villages + rng.below(villages * ranges.village_size)),
     village_cost: if rng.below(10) == 0 { 0 } else { Amount.units(rng.below(60_000)) },
     household_cost: Amount.units(1 + rng.below(4000)),
     nonresponse: Percent.units(rng.below(4) * 1000),
-    max_villages: if rng.below(4) == 0 { 2 + rng.below(scale.villages) } else { none },
-    max_per_village: if rng.below(4) == 0 { 1 + rng.below(scale.village_size) } else { none },
+    max_villages: if rng.below(4) == 0 { 2 + rng.below(ranges.villages) } else { none },
+    max_per_village: if rng.below(4) == 0 { 1 + rng.below(ranges.village_size) } else { none },
   }
 }
 
@@ -135,7 +135,7 @@ pub fn all_villages_needed(seed: Int) -> Survey {
 // target matters.
 pub fn close_limits(seed: Int) -> Survey {
   var rng = random.new(-1 - seed)
-  survey = random_survey(seed, Scale { ..tiny, villages: 25, village_size: 30 })
+  survey = random_survey(seed, Ranges { ..tiny, villages: 25, village_size: 30 })
   plan = survey.largest_plan().map(most => sample(most.villages, 1 + rng.below(most.per_village)))
   targets = survey.targets.map(target => {
     margin = precision.margin(survey, target.indicator, target.area, plan)

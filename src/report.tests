@@ -1,6 +1,6 @@
 // These tests read the figures back from the report's text.
 import ./fixtures {
-  Scale, country, random_survey, region, survey_of, tiny, with_lopsided_prices, with_minimum,
+  Ranges, country, random_survey, region, survey_of, tiny, with_lopsided_prices, with_minimum,
 }
 import ./model
 import ./printed { hundredths }
@@ -37,7 +37,7 @@ test "the excess that's printed holds against every plan of a tiny survey" {
 
 test "the excess that's printed holds in a single region of a real size" {
   seed = each(0..100)
-  ordinary = random_survey(seed, Scale { ..country, regions: 1 })
+  ordinary = random_survey(seed, Ranges { ..country, regions: 1 })
   survey = each(ordinary, with_lopsided_prices(ordinary, seed), with_minimum(ordinary, seed))
   cheapest = model.cheapest(survey) else return
   check_excess(survey, allocation.allocate(survey), cheapest)

@@ -8,7 +8,7 @@ fn nearest_allowed(
   villages: F64,
   per_village: F64,
 ) -> Sample {
-  claim region.allows(result) and region.keeps_minimum(result, min_villages)
+  claim region.has_room_for(result) and region.keeps_minimum(result, min_villages)
 
   smallest = region.smallest_sample(min_villages)
   largest = region.largest_sample()
@@ -18,17 +18,17 @@ fn nearest_allowed(
   }
 }
 
-fn villages_for(region: Region, budget: F64, per_village: F64) -> F64 {
-  budget / relaxation.cost(region, FractionalSample { villages: 1.0, per_village })
+fn villages_for(region: Region, cost: F64, per_village: F64) -> F64 {
+  cost / relaxation.cost(region, FractionalSample { villages: 1.0, per_village })
 }
 
-fn per_village_for(region: Region, budget: F64, villages: F64) -> F64 {
-  (budget / villages - F64(region.village_cost.units)) / F64(region.household_cost.units)
+fn per_village_for(region: Region, cost: F64, villages: F64) -> F64 {
+  (cost / villages - F64(region.village_cost.units)) / F64(region.household_cost.units)
 }
 
 // Households per village are rounded first, and the villages make up the difference in cost.
 pub fn round(region: Region, min_villages: VillageCount, ideal: FractionalSample) -> Sample {
-  claim region.allows(result) and region.keeps_minimum(result, min_villages)
+  claim region.has_room_for(result) and region.keeps_minimum(result, min_villages)
 
   per_village = ideal.per_village.round()
   nearest_allowed(
@@ -48,20 +48,20 @@ pub fn in_fewer_villages(ideal: FractionalSample) -> FractionalSample {
 // Samples that cost a little more or less, including those that trade villages for households.
 pub fn neighbors(region: Region, min_villages: VillageCount, sample: Sample) -> List<Sample> {
   claim every neighbor in result {
-    region.allows(neighbor) and region.keeps_minimum(neighbor, min_villages)
+    region.has_room_for(neighbor) and region.keeps_minimum(neighbor, min_villages)
   }
 
   here = FractionalSample { villages: F64(sample.villages), per_village: F64(sample.per_village) }
-  budget = relaxation.cost(region, here)
+  cost = relaxation.cost(region, here)
   var found = List<Sample>()
   for per_village in counts_near(here.per_village) {
-    for villages in counts_near(villages_for(region, budget, per_village)) {
+    for villages in counts_near(villages_for(region, cost, per_village)) {
       found.push_unique(nearest_allowed(region, min_villages, villages, per_village))
     }
   }
 
   for villages in counts_near(here.villages) {
-    for per_village in counts_near(per_village_for(region, budget, villages)) {
+    for per_village in counts_near(per_village_for(region, cost, villages)) {
       found.push_unique(nearest_allowed(region, min_villages, villages, per_village))
     }
   }
@@ -71,8 +71,8 @@ pub fn neighbors(region: Region, min_villages: VillageCount, sample: Sample) -> 
 
 // One more village, and one more household in each village, where there's room for them.
 pub fn steps_up(region: Region, sample: Sample) -> List<Sample> {
-  proved require region.allows(sample)
-  claim every larger in result { region.allows(larger) and sample.is_within(larger) }
+  proved require region.has_room_for(sample)
+  claim every larger in result { region.has_room_for(larger) and sample.is_within(larger) }
 
   largest = region.largest_sample()
   var found = List<Sample>()

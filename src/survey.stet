@@ -36,8 +36,8 @@ pub data Region {
   max_per_village: Count? = none,
 } where villages <= households, household_cost > 0
 
-// The sample takes no more than exists, and no more than the user allowed.
-pub fn Region.allows(self, sample: Sample) -> Bool {
+// The sample takes no more than exists, and no more than the caps.
+pub fn Region.has_room_for(self, sample: Sample) -> Bool {
   sample.villages <= @villages
     and sample.households() <= @households
     and sample.villages <= (@max_villages else @villages)
@@ -46,7 +46,7 @@ pub fn Region.allows(self, sample: Sample) -> Bool {
 }
 
 pub fn Region.largest_sample(self) -> Sample {
-  claim every sample: Sample { @allows(sample) == sample.is_within(result) }
+  claim every sample: Sample { @has_room_for(sample) == sample.is_within(result) }
 
   // Only a cap or what exists keeps it from being larger, so no target is refused for less.
   claim result.villages == @villages or result.villages == @max_villages
@@ -67,7 +67,7 @@ pub spec fn Region.keeps_minimum(self, sample: Sample, min_villages: VillageCoun
 }
 
 pub fn Region.smallest_sample(self, min_villages: VillageCount) -> Sample {
-  claim @allows(result)
+  claim @has_room_for(result)
   claim every sample: Sample {
     @keeps_minimum(sample, min_villages) == result.is_within(sample)
   }
@@ -132,9 +132,10 @@ fn Area.exists_among(self, region_count: Int) -> Bool {
 
 pub fn Survey.households(self) -> Int { @regions.sum(region => region.households) }
 
+// A sample is allowed if its region has room for it, and it keeps the minimum.
 pub spec fn Survey.allows_in(self, at: Size, sample: Sample) -> Bool {
   at < @regions.size
-    and @regions[at].allows(sample)
+    and @regions[at].has_room_for(sample)
     and @regions[at].keeps_minimum(sample, @min_villages)
 }
 

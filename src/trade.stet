@@ -51,7 +51,7 @@ fn costliest_steps(survey: Survey, plan: [Sample]) -> List<Step> {
   proved require survey.allows(plan)
   claim every step in result {
     step.region < plan.size
-      and survey.regions[step.region].allows(step.sample)
+      and survey.regions[step.region].has_room_for(step.sample)
       and plan[step.region].is_within(step.sample)
   }
 

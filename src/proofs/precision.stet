@@ -43,7 +43,7 @@ proof fn region_variance_falls(
   smaller: Sample,
   larger: Sample,
 ) {
-  require smaller.is_within(larger), region.allows(larger)
+  require smaller.is_within(larger), region.has_room_for(larger)
   claim are_in_order(
     region_variance(region, expected, larger),
     region_variance(region, expected, smaller),
