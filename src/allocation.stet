@@ -4,7 +4,7 @@ import ./precision
 import ./relaxation { FractionalSample }
 import ./rounding
 import ./spare
-import ./survey { Cents, Sample, Survey, Target, default_min_villages, plan_is_within }
+import ./survey { Cents, Sample, Survey, Target, absolute_min_villages, plan_is_within }
 import ./trade
 
 // The bound and the pulls come from the fractional plan.
@@ -94,7 +94,7 @@ pub fn allocate(survey: Survey) -> Allocation {
 
   // A region that's held at a raised minimum can only take coarse steps, so the search gets stuck
   // more often. It then has a second start, which rounds households per village up.
-  if survey.min_villages > default_min_villages
+  if survey.min_villages > absolute_min_villages
       and not trade.is_close(survey.cost(best), ideal.lower_bound) {
     other = search_from(survey, ideal.samples.map(rounding.in_fewer_villages), ideal.lower_bound)
     if survey.cost(other) < survey.cost(best) { best = other }

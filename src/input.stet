@@ -1,7 +1,9 @@
 // Reads the three input files: regions, rates and targets.
 import unicode
 import ./sheet { Mistake, Row }
-import ./survey { Area, Expectation, Indicator, Limit, Nonresponse, Region, Target }
+import ./survey {
+  Area, Expectation, Indicator, Limit, Nonresponse, Region, Target, absolute_min_villages,
+}
 
 const each_region = "*"
 const whole_country = "national"
@@ -31,7 +33,7 @@ fn read_region(row: Row) -> Region {
     fail row.mistake("a region can't be named {name}. Remove any row of totals")
   }
 
-  villages = row.count("villages", at_least: 2)
+  villages = row.count("villages", at_least: absolute_min_villages)
   households = row.count("households")
   if households < villages {
     fail row.mistake("{name} has fewer households than villages")
@@ -50,7 +52,7 @@ fn read_region(row: Row) -> Region {
     household_cost,
     nonresponse,
     max_villages: if row.has("max_villages") {
-      row.count("max_villages", at_least: 2)
+      row.count("max_villages", at_least: absolute_min_villages)
     } else {
       none
     },

@@ -8,7 +8,7 @@ import ./input
 import ./precision { Confidence }
 import ./report
 import ./sheet { Mistake }
-import ./survey { Price, Survey, VillageCount, default_min_villages }
+import ./survey { Price, Survey, VillageCount, absolute_min_villages }
 
 // Finds an inexpensive number of villages and households to survey in each region, while meeting
 // limits on the margins of error. Each file is a CSV with the columns that are listed here.
@@ -18,7 +18,7 @@ data Options {
   targets: cli.File,  // indicator,region,margin, and optionally firm (yes or no)
   confidence: Confidence = 95,  // the confidence level of the margins
   budget: Budget?,  // widen or tighten the limits that aren't firm, to fit this amount
-  min_villages: MinVillages = MinVillages {},  // the least number of villages in each region
+  min_villages: MinVillages = default_minimum,  // the least number of villages in each region
 }
 
 Options is cli.Cli {
@@ -45,7 +45,9 @@ Budget is FromText {
   }
 }
 
-type MinVillages { count: VillageCount = default_min_villages }
+type MinVillages { count: VillageCount }
+
+const default_minimum = MinVillages { count: absolute_min_villages }
 
 MinVillages is Shown {
   fn text(self) -> Text { @count.with_commas() }

@@ -4,7 +4,7 @@
 // priced variance is least. Prices then rise for the targets that are missed, and fall for the
 // rest, until they settle. The problem is convex, so they settle at its optimum.
 import ./precision
-import ./survey { Cents, Region, Sample, Survey, Target, VillageCount, default_min_villages }
+import ./survey { Cents, Region, Sample, Survey, Target, VillageCount, absolute_min_villages }
 
 const tolerance = 1e-10
 
@@ -116,10 +116,10 @@ fn paid_fraction(region: Region, priced: Curve, sample: FractionalSample) -> F64
   if for_villages <= paid { 1.0 } else { paid / for_villages }
 }
 
-// The villages that a minimum adds to the usual two, and one household in each, are bought whatever
+// The villages that a minimum adds to the fixed two, and one household in each, are bought whatever
 // the targets are. This leaves out their part of a pull.
 fn Curve.beyond(self, smallest: Sample, sample: FractionalSample) -> Curve {
-  added = F64(smallest.villages - default_min_villages)
+  added = F64(smallest.villages - absolute_min_villages)
   Curve {
     between: @between * (1.0 - added / sample.villages),
     within: @within * (1.0 - added / (sample.villages * sample.per_village)),

@@ -1,14 +1,16 @@
 // What is known before the survey: the regions, what's expected in them, and the error limits.
 
+// No region ever gets fewer villages than this. `--min-villages` can only raise it.
+pub const absolute_min_villages = 2
+
 pub type Count = Int where 1 <= it <= 1_000_000_000
-pub type VillageCount = Count where it >= 2
+pub type VillageCount = Count where it >= absolute_min_villages
 pub type Fraction = F64 where 0.0 <= it <= 1.0
 pub type Percent = Decimal(2)
 pub type Nonresponse = Percent where 0 <= it < 100
 pub type Limit = Percent where 0 < it < 100
 
 pub const widest_limit: Limit = 99.99
-pub const default_min_villages: VillageCount = 2
 
 pub type Amount = Decimal(2)
 pub type Price = Amount where 0 <= it <= 1_000_000_000_000
@@ -117,7 +119,7 @@ pub data Survey {
   indicators: List<Indicator>,
   targets: List<Target>,
   z_score: ZScore,
-  min_villages: VillageCount = default_min_villages,
+  min_villages: VillageCount = absolute_min_villages,
 }
   where indicators.all(indicator => indicator.by_region.size == regions.size),
     targets.all(target => target.indicator < indicators.size),
