@@ -106,6 +106,13 @@ pub fn margin(survey: Survey, indicator: Size, area: Area, plan: [Sample]) -> Pe
   Percent.units(round_up(unrounded_margin(survey, indicator, area, plan)))
 }
 
+// Each target's margin with the largest allowed plan. They're worked out together, since making
+// that plan visits every region.
+pub fn best_possible_margins(survey: Survey, targets: [Target]) -> List<Percent> {
+  largest = survey.largest_plan()
+  targets.map(target => margin(survey, target.indicator, target.area, largest))
+}
+
 fn round_up(units: F64) -> Int {
   claim every limit in 1..10_000 { (units <= F64(limit)) == (result <= limit) }
 

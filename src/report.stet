@@ -34,24 +34,21 @@ fn plan_sections(
 }
 
 pub fn refusal(survey: Survey, unreachable: Unreachable) -> Text {
-  largest = survey.largest_plan()
+  best_possible = precision.best_possible_margins(survey, unreachable.targets)
   var rows: List<List<Text>> = [["Indicator", "Area", "Limit", "Best possible"]]
-  var is_past_any_limit = false
-  for target in unreachable.targets {
-    best = precision.margin(survey, target.indicator, target.area, largest)
-    if Limit.of(best) is none { is_past_any_limit = true }
+  for at, target in unreachable.targets {
     rows.push([
       survey.indicators[target.indicator].name,
       area_name(survey, target.area),
       points(target.limit),
-      points(best),
+      points(best_possible[at]),
     ])
   }
 
   var text = "Refused: even the largest allowed sample misses these targets.\n"
     + lay_out(rows, name_columns: 2)
     + "Widen each limit to at least its best possible margin, or raise any caps on the sample."
-  if is_past_any_limit {
+  if best_possible.any(margin => Limit.of(margin) is none) {
     text += "\nA limit must be below ±100, so drop any target whose best margin stays at 100 or more."
   }
 

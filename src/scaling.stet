@@ -21,9 +21,8 @@ fn scaled_limit(asked: Limit, scale: Scale, best_possible: Percent) -> Limit {
   min(max(scaled, best_possible), widest_limit)
 }
 
-fn scaled_target(survey: Survey, target: Target, scale: Scale) -> Target {
+fn scaled_target(target: Target, scale: Scale, best_possible: Percent) -> Target {
   if target.is_firm { return target }
-  best_possible = precision.margin(survey, target.indicator, target.area, survey.largest_plan())
   Target { ..target, limit: scaled_limit(target.limit, scale, best_possible) }
 }
 
@@ -72,7 +71,9 @@ pub fn apply(survey: Survey, scale: Scale) -> Survey {
     every target in result.targets { target.is_firm or target.limit == 99.99 }
   }
 
-  Survey { ..survey, targets: survey.targets.map(target => scaled_target(survey, target, scale)) }
+  best = precision.best_possible_margins(survey, survey.targets)
+  targets = List.filled_by(best.size, at => scaled_target(survey.targets[at], scale, best[at]))
+  Survey { ..survey, targets }
 }
 
 // Scaling changes neither what a plan costs nor whether it meets a firm target.
