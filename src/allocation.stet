@@ -1,7 +1,9 @@
-// From a survey to its plan: refuse what can't be met, solve, round, repair, trim and trade.
+// From a survey to its plan: refuse what can't be met, solve in fractions, search among whole
+// numbers, and remove what's spare. A search rounds, repairs, trims and trades, and a raised
+// minimum may get a second one.
 import ./draft
 import ./precision
-import ./relaxation { FractionalSample }
+import ./relaxation { FractionalSample, Relaxation }
 import ./rounding
 import ./spare
 import ./survey { Cents, Sample, Survey, Target, absolute_min_villages, plan_is_within }
@@ -43,6 +45,9 @@ pub fn allocate(survey: Survey) -> Allocation {
     }
   }
 
+  // The next three claims spell out `survey.allows` on purpose. The code and the first claim both
+  // go by its definition, so they'd still agree after a slip there.
+
   // No team is sent to a village or a household that doesn't exist.
   claim if succeeds {
     every at, region in survey.regions {
@@ -82,26 +87,35 @@ pub fn allocate(survey: Survey) -> Allocation {
     }
   }
 
-  largest = survey.largest_plan()
-  if not precision.meets_all(survey, largest) {
-    fail Unreachable {
-      targets: survey.targets.filter(target => not precision.meets(survey, target, largest)),
-    }
-  }
-
+  refuse_unreachable(survey)
   ideal = relaxation.solve(survey)
-  var best = search_from(survey, ideal.samples, ideal.lower_bound)
+  searched = search(survey, ideal)
+  plan = spare.remove(survey, searched)
+  Allocation { plan, lower_bound: ideal.lower_bound, pulls: ideal.pulls }
+}
 
-  // A region that's held at a raised minimum can only take coarse steps, so the search gets stuck
-  // more often. It then has a second start, which rounds households per village up.
-  if survey.min_villages > absolute_min_villages
-      and not trade.is_close(survey.cost(best), ideal.lower_bound) {
-    other = search_from(survey, ideal.samples.map(rounding.in_fewer_villages), ideal.lower_bound)
-    if survey.cost(other) < survey.cost(best) { best = other }
+fn refuse_unreachable(survey: Survey) {
+  largest = survey.largest_plan()
+  if precision.meets_all(survey, largest) { return }
+  fail Unreachable {
+    targets: survey.targets.filter(target => not precision.meets(survey, target, largest)),
+  }
+}
+
+// A region that's held at a raised minimum can only take coarse steps, so the search gets stuck
+// more often. It then has a second start, which rounds households per village up.
+fn search(survey: Survey, ideal: Relaxation) -> List<Sample> {
+  proved require precision.meets_all(survey, survey.largest_plan())
+  claim survey.allows(result) and precision.meets_all(survey, result)
+
+  first = search_from(survey, ideal.samples, ideal.lower_bound)
+  has_raised_minimum = survey.min_villages > absolute_min_villages
+  if not has_raised_minimum or trade.is_close(survey.cost(first), ideal.lower_bound) {
+    return first
   }
 
-  plan = spare.remove(survey, best)
-  Allocation { plan, lower_bound: ideal.lower_bound, pulls: ideal.pulls }
+  second = search_from(survey, ideal.samples.map(rounding.in_fewer_villages), ideal.lower_bound)
+  if survey.cost(second) < survey.cost(first) { second } else { first }
 }
 
 fn search_from(survey: Survey, start: [FractionalSample], lower_bound: Cents) -> List<Sample> {
