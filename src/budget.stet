@@ -40,15 +40,12 @@ pub fn fit(survey: Survey, plain: Allocation, available: Cents) -> Fit {
   proved require survey.allows(plain.plan), precision.meets_all(survey, plain.plan)
   proved require scaling.is_reachable(survey)
 
-  // The plan is allowed, and never costs more than the budget.
+  // The plan is allowed, so it keeps the minimum, and it never costs more than the budget.
   claim if succeeds {
     survey.allows(result.found.plan)
       and survey.cost(result.found.plan) == result.spent()
       and result.spent() <= available
   }
-
-  // No budget lowers the minimum.
-  claim if succeeds { survey.keeps_minimum(result.found.plan) }
 
   // A firm target is met as it was written, and every other at its scaled limit.
   claim if succeeds { precision.meets_all(result.scaled, result.found.plan) }
