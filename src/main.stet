@@ -104,7 +104,7 @@ fn main() -> u8 {
               and available == given.amount.units
               and stated == available
               and level == asked.confidence
-              and io.printed() == text.bytes
+              and io.printed() == text.bytes + "\n".bytes
           }
         }
       } else {
@@ -114,7 +114,7 @@ fn main() -> u8 {
               and identical(described, survey)
               and identical(shown, found)
               and level == asked.confidence
-              and io.printed() == text.bytes
+              and io.printed() == text.bytes + "\n".bytes
           }
         }
       }
@@ -156,7 +156,6 @@ fn main() -> u8 {
     available = i128(given.amount.units)
     fitted = budget.fit(survey, found, available) catch too_small {
       io.print_error(report.shortfall(survey, too_small))
-      if report.short_regions(survey) is some(note) { io.print_error(note) }
       return refused
     }
 
@@ -165,7 +164,7 @@ fn main() -> u8 {
     report.plan(survey, found, options.confidence)
   }
 
-  io.with_stdout(add => add(text)) catch e {
+  io.with_stdout(add => add("{text}\n")) catch e {
     return io.report(lost_output, "allocate: the output is incomplete: {e}")
   }
 

@@ -1,8 +1,9 @@
-// Puts a plan, or a refusal, into words and tables.
+// Puts a plan, or a refusal, into words and tables. No piece of text ends its last line. That's
+// left to whoever joins or prints it.
 import unicode
 import ./allocation { Allocation, Unreachable }
 import ./budget { Fit, TooSmall }
-import ./drivers { Drivers }
+import ./drivers { Driver, Drivers }
 import ./precision
 import ./survey { Area, Cents, Limit, Percent, Sample, Survey }
 
@@ -12,7 +13,7 @@ pub fn plan(survey: Survey, found: Allocation, confidence: Percent) -> Text {
 
 pub fn fitted_plan(asked: Survey, available: Cents, fitted: Fit, confidence: Percent) -> Text {
   columns = [LimitColumn("Limit", fitted.scaled), LimitColumn("Asked", asked)]
-  "Budget\n{budget_table(available, fitted)}\n"
+  "Budget\n{budget_table(available, fitted)}\n\n"
     + plan_sections(fitted.scaled, fitted.found, confidence, columns)
 }
 
@@ -26,11 +27,11 @@ fn plan_sections(
   level = confidence.text().without_trailing_zeros()
   sections = [
     "Sample sizes\n{sample_table(survey, found.plan)}",
-    "Costs\n{cost_table(survey, found.plan)}{cost_bound(survey, found)}",
+    "Costs\n{cost_table(survey, found.plan)}\n{cost_bound(survey, found)}",
     "Margins of error, in points, at {level}% confidence\n{margins}",
-    "Targets that drive the budget\n{driver_table(survey, drivers.find(survey, found))}",
+    "Targets that drive the budget\n{driver_section(survey, drivers.find(survey, found))}",
   ]
-  sections.join("\n")
+  with_minimum_note(survey, sections.join("\n\n"))
 }
 
 pub fn refusal(survey: Survey, unreachable: Unreachable) -> Text {
@@ -45,23 +46,29 @@ pub fn refusal(survey: Survey, unreachable: Unreachable) -> Text {
     ])
   }
 
-  var text = "Refused: even the largest allowed sample misses these targets.\n"
-    + lay_out(rows, name_columns: 2)
-    + "Widen each limit to at least its best possible margin, or raise any caps on the sample."
+  var pieces: List<Text> = [
+    "Refused: even the largest allowed sample misses these targets.",
+    lay_out(rows, name_columns: 2),
+    "Widen each limit to at least its best possible margin, or raise any caps on the sample.",
+  ]
   if best_possible.any(margin => Limit.of(margin) is none) {
-    text += "\nA limit must be below ±100, so drop any target whose best margin stays at 100 or more."
+    pieces.push(
+      "A limit must be below ±100, so drop any target whose best margin stays at 100 or more."
+    )
   }
 
-  text
+  pieces.join("\n")
 }
 
 pub fn shortfall(survey: Survey, too_small: TooSmall) -> Text {
-  "Refused: the budget is too small. A plan with the firm targets and {minimum(survey)} "
+  text = "Refused: the budget is too small. A plan with the firm targets and {minimum(survey)} "
     + "needs {money(survey, too_small.needed)}."
+  with_minimum_note(survey, text)
 }
 
-// A report and a shortfall speak of the minimum in each region. This names any that can't have it.
-pub fn short_regions(survey: Survey) -> Text? {
+// A report and a shortfall end by speaking of the minimum in each region. This adds a note that
+// names any region that can't have it.
+fn with_minimum_note(survey: Survey, text: Str) -> Text {
   var rows: List<List<Text>> = [["Region", "Villages"]]
   for at, sample in survey.smallest_plan() {
     if sample.villages < survey.min_villages {
@@ -69,9 +76,9 @@ pub fn short_regions(survey: Survey) -> Text? {
     }
   }
 
-  if rows.size == 1 { return none }
-  "Note: these regions get fewer than {survey.min_villages.with_commas()} villages, "
-    + "since no more exist or are allowed.\n{lay_out(rows, name_columns: 1).trim_end()}"
+  if rows.size == 1 { return text }
+  "{text}\nNote: these regions get fewer than {survey.min_villages.with_commas()} villages, "
+    + "since no more exist or are allowed.\n{lay_out(rows, name_columns: 1)}"
 }
 
 fn minimum(survey: Survey) -> Text {
@@ -150,7 +157,7 @@ fn cost_table(survey: Survey, samples: [Sample]) -> Text {
 
 fn cost_bound(survey: Survey, found: Allocation) -> Text {
   percent = with_decimals(max_excess(survey.cost(found.plan), found.lower_bound))
-  "This is at most {percent}% above the cheapest plan that meets the targets.\n"
+  "This is at most {percent}% above the cheapest plan that meets the targets."
 }
 
 // How far a cost may be above the cheapest plan's, in hundredths of a percent.
@@ -199,11 +206,25 @@ fn margin_table(survey: Survey, samples: [Sample], columns: [LimitColumn]) -> Te
   lay_out(rows, name_columns: 2)
 }
 
-fn driver_table(survey: Survey, found: Drivers) -> Text {
+// The listed targets, the others and the minimum account for all of the cost.
+fn driver_section(survey: Survey, found: Drivers) -> Text {
+  var pieces: List<Text> = [driver_table(survey, found.largest)]
+  for at in found.other_indicators() {
+    name = survey.indicators[at].name
+    pieces.push("Other targets for {name} take {percentage(found.other_shares[at])} of the cost.")
+  }
+
+  pieces.push("The minimum of {minimum(survey)} takes {percentage(found.minimum_share)}.")
+  pieces.join("\n")
+}
+
+fn driver_table(survey: Survey, listed: [Driver]) -> Text {
+  if listed.is_empty() { return "None stands out." }
+
   var rows: List<List<Text>> = [
     ["Indicator", "Area", "Limit", "Share of cost", "Widened to", "Would save"],
   ]
-  for driver in found.largest {
+  for driver in listed {
     rows.push([
       survey.indicators[driver.target.indicator].name,
       area_name(survey, driver.target.area),
@@ -214,20 +235,7 @@ fn driver_table(survey: Survey, found: Drivers) -> Text {
     ])
   }
 
-  var text: Text = if found.largest.is_empty() {
-    "None stands out.\n"
-  } else {
-    lay_out(rows, name_columns: 2)
-  }
-
-  for at in found.other_indicators() {
-    share = percentage(found.other_shares[at])
-    text += "Other targets for {survey.indicators[at].name} take {share} of the cost.\n"
-  }
-
-  text += "The minimum of {minimum(survey)} takes {percentage(found.minimum_share)}.\n"
-  if short_regions(survey) is some(note) { text += "{note}\n" }
-  text
+  lay_out(rows, name_columns: 2)
 }
 
 fn percentage(share: F64) -> Text { "{(share * 100.0).to_fixed(1)}%" }
@@ -268,5 +276,5 @@ fn lay_out(rows: [List<Text>], name_columns: Int) -> Text {
     unicode.Align.right
   })
 
-  unicode.format_table(rows, alignments)
+  unicode.format_table(rows, alignments).trim_suffix("\n")
 }
