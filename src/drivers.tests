@@ -5,7 +5,7 @@ import ./fixtures {
 import ./model
 import ./relaxation { FractionalSample }
 import ./report
-import ./survey { Amount, Expectation, Indicator, Region, Sample }
+import ./survey { Amount, Expectation, Indicator, Region, Sample, Target }
 
 fn drivers_of(region_count: Int, targets: [Target]) -> Drivers {
   survey = survey_of(List.filled(region_count, region(10_000_000, 100_000_000)), 0.5, 1.0, targets)
@@ -21,27 +21,26 @@ test "the tightest target comes first, and one that's met anyway isn't listed" {
     regional(0, 10),
     regional(1, 5),
   ])
-  expect found.largest.map(driver => driver.target) == [regional(1, 5), regional(0, 10)]
-  expect found.largest[0].share.is_near(383.0 / 482.0, 1e-6)
-  expect found.largest[0].wider_limit == 5.5 and found.largest[0].saving == 67 * 32_000
-  expect found.largest[1].wider_limit == 11 and found.largest[1].saving == 17 * 32_000
+  expect found.listed.map(driver => driver.position) == [2, 1]
+  expect found.listed[0].share.is_near(383.0 / 482.0, 1e-6)
+  expect found.listed[0].wider_limit == 5.5 and found.listed[0].saving == 67 * 32_000
+  expect found.listed[1].wider_limit == 11 and found.listed[1].saving == 17 * 32_000
   expect found.minimum_share.is_near(4.0 / 482.0, 1e-9)
 }
 
 test "targets that tie share the cost, and loosening just one saves nothing" {
   found = drivers_of(1, [Target { indicator: 0, area: :national, limit: 5 }, regional(0, 5)])
-  expect found.largest.size == 2
-  expect found.largest.all(driver => driver.share.is_near(0.5, 0.01) and driver.saving == 0)
+  expect found.listed.size == 2
+  expect found.listed.all(driver => driver.share.is_near(0.5, 0.01) and driver.saving == 0)
 }
 
 test "no target drives a budget that the smallest sample sets" {
-  expect drivers_of(1, [regional(0, 99)])
-    == Drivers { largest: [], other_shares: [0.0], minimum_share: 1.0 }
+  expect drivers_of(1, [regional(0, 99)]) == Drivers { listed: [], others: [], minimum_share: 1.0 }
 }
 
 test "drivers past the tenth are added together" {
   found = drivers_of(12, List.filled_by(12, at => regional(at, 10)))
-  expect found.largest.size == 10 and found.other_shares[0].is_near(2.0 / 12.0 * 95.0 / 97.0, 1e-9)
+  expect found.listed.size == 10 and found.others[0].share.is_near(2.0 / 12.0 * 95.0 / 97.0, 1e-9)
 }
 
 // The search seldom does that, so this gives the first plan a cost that's too low.
@@ -58,8 +57,14 @@ test "the shares add up to the whole budget" {
   seed = each(0..30)
   plain = each(random_survey(seed, tiny), random_survey(seed, country), extreme_survey(seed))
   survey = each(plain, with_minimum(plain, seed))
-  found = find(survey, allocation.allocate(survey) catch _ { return })
-  total = found.largest.sum(driver => driver.share) + found.other_shares.sum() + found.minimum_share
+  planned = allocation.allocate(survey) catch _ { return }
+  found = find(survey, planned)
+  shares = costs_by_target(survey, planned).map(part => part / F64(survey.cost(planned.plan)))
+  unmentioned =
+    unlisted_by_indicator(survey, shares, found.listed).filter(other => other.share < 0.0005)
+  total = found.listed.sum(driver => driver.share)
+    + (found.others + unmentioned).sum(other => other.share)
+    + found.minimum_share
   expect total.is_near(1.0, 1e-9)
 }
 
@@ -79,16 +84,16 @@ test "of two indicators in one region, one pays for the travel and one for the i
   planned = allocation.allocate(survey)
   expect planned.plan == [sample(97, 10)]
   found = find(survey, planned)
-  expect found.largest.map(driver => driver.target) == survey.targets
+  expect found.listed.map(driver => driver.position) == [0, 1]
 
   travel = 96.04 * 300.0 / (96.04 * 300.0 + 967.9 * 20.0)
   beyond_minimum = 1.0 - 640.0 / 48_500.0
-  expect found.largest[0].share.is_near(travel * beyond_minimum, 1e-4)
-  expect found.largest[1].share.is_near((1.0 - travel) * beyond_minimum, 1e-4)
+  expect found.listed[0].share.is_near(travel * beyond_minimum, 1e-4)
+  expect found.listed[1].share.is_near((1.0 - travel) * beyond_minimum, 1e-4)
 
   // Wider limits take 81 villages of 12 households, and 100 villages of 8.
-  expect found.largest[0].saving == (48_500 - 81 * 540) * 100
-  expect found.largest[1].saving == (48_500 - 100 * 460) * 100
+  expect found.listed[0].saving == (48_500 - 81 * 540) * 100
+  expect found.listed[1].saving == (48_500 - 100 * 460) * 100
 }
 
 // Water takes all 20 of the first region's villages and 24 of the second's, at one household each,
@@ -106,8 +111,8 @@ test "a target that only needs a region's villages isn't charged for its intervi
 
   planned = allocation.allocate(survey)
   expect planned.plan == [sample(20, 476), sample(24, 1)]
-  first = find(survey, planned).largest[0]
-  expect first.target == regional(0, 1)
+  first = find(survey, planned).listed[0]
+  expect survey.targets[first.position] == regional(0, 1)
   expect first.share.is_near(190_400.0 / 204_080.0, 0.01)
 }
 
@@ -128,12 +133,12 @@ test "a target isn't charged for the villages that the minimum pays for" {
   planned = allocation.allocate(survey)
   expect planned.plan == [sample(97, 10)]
   found = find(survey, planned)
-  expect found.largest[0].share.is_near(17_460.0 / 48_500.0, 0.01)
-  expect found.largest.map(driver => driver.target) == survey.targets.reversed()
+  expect found.listed[0].share.is_near(17_460.0 / 48_500.0, 0.01)
+  expect found.listed.map(driver => driver.position) == [1, 0]
 }
 
 // This owes nothing to how shares are worked out. The allowance is for the cost of rounding.
-test "dropping a target never saves more than its share" {
+test "in the plan in fractions, dropping a target never saves more than its share" {
   seed = each(0..200)
   plain = each(random_survey(seed, country), all_villages_needed(seed), extreme_survey(seed))
   needed = allocation.allocate(plain).plan[0].villages catch _ { return }
@@ -169,7 +174,7 @@ fn islands(prices: [Int]) -> Survey {
 fn water(at: Size) -> Target { Target { ..regional(at, 7.5), indicator: 1 } }
 
 fn listed_in(survey: Survey) -> List<Target> {
-  find(survey, allocation.allocate(survey)).largest.map(driver => driver.target)
+  find(survey, allocation.allocate(survey)).listed.map(driver => survey.targets[driver.position])
 }
 
 test "a saving of exactly 1% is listed, and a smaller one isn't" {
@@ -202,7 +207,7 @@ test "the targets that follow those with a share are the ones that save 1% when 
     if seed % 3 == 0 { survey = with_minimum(survey, seed) }
     planned = allocation.allocate(survey) catch _ { continue }
     cost = survey.cost(planned.plan)
-    var with_share = 0, savers = List<(Target, Cents)>()
+    var with_share = 0, savers = List<(Size, Cents)>()
     for at, part in costs_by_target(survey, planned) {
       var targets = copy survey.targets
       targets[at].limit = widen(targets[at].limit)
@@ -210,12 +215,12 @@ test "the targets that follow those with a share are the ones that save 1% when 
       if part / F64(cost) >= 0.0005 {
         with_share += 1
       } else if 100 * saving >= cost {
-        savers.push((survey.targets[at], saving))
+        savers.push((at, saving))
       }
     }
 
     found = find(survey, planned)
-    expect found.largest[with_share..].map(driver => (driver.target, driver.saving))
+    expect found.listed[with_share..].map(driver => (driver.position, driver.saving))
       == savers.sorted_by(((_, saving)) => -saving).first_items(10 - with_share)
     added += savers.size
   }
@@ -231,8 +236,10 @@ fn lines_on_others(survey: Survey, planned: Allocation) -> List<Text> {
 }
 
 test "an indicator is mentioned from 0.05% up, and the largest comes first" {
-  other_shares: List<F64> = [0.0005, 0.000499, 0.0821, 0.0, 0.0824]
-  expect Drivers { largest: [], other_shares, minimum_share: 0.1 }.other_indicators() == [4, 2, 0]
+  shares = [0.0005, 0.000499, 0.0821, 0.0, 0.0824]
+  others =
+    List.filled_by(shares.size, indicator => OtherTargets { indicator, share: shares[indicator] })
+  expect worth_mentioning(others) == [others[4], others[2], others[0]]
 }
 
 test "all that an indicator costs is in the list, or in a line that names it" {
@@ -240,10 +247,10 @@ test "all that an indicator costs is in the list, or in a line that names it" {
   for seed in 0..40 {
     survey = random_survey(seed, Ranges { ..country, regions: 30, min_limit: 300 })
     planned = allocation.allocate(survey) catch _ { continue }
-    listed = find(survey, planned).largest.map(driver => driver.target)
+    listed = find(survey, planned).listed.map(driver => driver.position)
     var unlisted = survey.indicators.map(indicator => (indicator.name, 0.0))
     for at, cost in costs_by_target(survey, planned) {
-      if not listed.has(survey.targets[at]) {
+      if not listed.has(at) {
         unlisted[survey.targets[at].indicator].1 += 100.0 * cost / F64(survey.cost(planned.plan))
       }
     }
@@ -372,9 +379,9 @@ test "the shares follow the shadow prices, where several indicators pull on the 
     survey = Survey { ..random_survey(seed, country), min_villages }
     planned = allocation.allocate(survey) catch _ { continue }
     shares = model_shares(survey, planned.plan) catch _ { continue }
-    listed = find(survey, planned).largest
-    for at, target in survey.targets {
-      if listed.first_where(driver => driver.target == target) is some(driver) {
+    listed = find(survey, planned).listed
+    for at in 0..survey.targets.size {
+      if listed.first_where(driver => driver.position == at) is some(driver) {
         expect shares[at].low - 1e-6 <= driver.share <= shares[at].high + 1e-6
       } else {
         expect shares[at].low <= if listed.size < 10 { 0.0005 } else { listed[9].share }
@@ -384,13 +391,12 @@ test "the shares follow the shadow prices, where several indicators pull on the 
     expect listed.map(driver => -driver.share).is_sorted()
 
     // Count the surveys in which a national target and another indicator's are both pinned down.
-    pinned = listed.filter(driver => {
-      share = shares[survey.targets.find(driver.target) else panic("it's one of the targets")]
-      share.low > 0.05 and share.high - share.low < 0.02
-    })
-
-    if pinned.any(driver => driver.target.area is :national)
-        and pinned.any(driver => driver.target.indicator != pinned[0].target.indicator) {
+    pinned = listed
+      .map(driver => driver.position)
+      .filter(at => shares[at].low > 0.05 and shares[at].high - shares[at].low < 0.02)
+      .map(at => survey.targets[at])
+    if pinned.any(target => target.area is :national)
+        and pinned.any(target => target.indicator != pinned[0].indicator) {
       contested += 1
     }
   }

@@ -208,10 +208,10 @@ fn margin_table(survey: Survey, samples: [Sample], columns: [LimitColumn]) -> Te
 
 // The listed targets, the others and the minimum account for all of the cost.
 fn driver_section(survey: Survey, found: Drivers) -> Text {
-  var pieces: List<Text> = [driver_table(survey, found.largest)]
-  for at in found.other_indicators() {
-    name = survey.indicators[at].name
-    pieces.push("Other targets for {name} take {percentage(found.other_shares[at])} of the cost.")
+  var pieces: List<Text> = [driver_table(survey, found.listed)]
+  for other in found.others {
+    name = survey.indicators[other.indicator].name
+    pieces.push("Other targets for {name} take {percentage(other.share)} of the cost.")
   }
 
   pieces.push("The minimum of {minimum(survey)} takes {percentage(found.minimum_share)}.")
@@ -225,10 +225,11 @@ fn driver_table(survey: Survey, listed: [Driver]) -> Text {
     ["Indicator", "Area", "Limit", "Share of cost", "Widened to", "Would save"],
   ]
   for driver in listed {
+    target = survey.targets[driver.position]
     rows.push([
-      survey.indicators[driver.target.indicator].name,
-      area_name(survey, driver.target.area),
-      points(driver.target.limit),
+      survey.indicators[target.indicator].name,
+      area_name(survey, target.area),
+      points(target.limit),
       percentage(driver.share),
       points(driver.wider_limit),
       money(survey, driver.saving),
