@@ -1,23 +1,29 @@
 import ./fixtures {
   Ranges, all_villages_needed, close_limits, country, extreme_survey, random_survey, region, sample,
-  survey_of, tiny, with_minimum,
+  survey_of, tiny, with_limit, with_minimum,
 }
 import ./model
 import ./relaxation { FractionalSample }
 import ./report
 import ./survey { Amount, Expectation, Indicator, Region, Sample, Target }
 
+// The positions of the two indicators in these tests' surveys.
+const nets = 0
+const water = 1
+
+fn regional(at: Size, limit: Limit, indicator: Size = nets) -> Target {
+  Target { indicator, area: :region(at), limit }
+}
+
 fn drivers_of(region_count: Int, targets: [Target]) -> Drivers {
   survey = survey_of(List.filled(region_count, region(10_000_000, 100_000_000)), 0.5, 1.0, targets)
   find(survey, allocation.allocate(survey))
 }
 
-fn regional(at: Size, limit: Limit) -> Target { Target { indicator: 0, area: :region(at), limit } }
-
 // 5 points take 385 villages and 5.5 take 318. 10 points take 97 and 11 take 80.
 test "the tightest target comes first, and one that's met anyway isn't listed" {
   found = drivers_of(2, [
-    Target { indicator: 0, area: :national, limit: 20 },
+    Target { indicator: nets, area: :national, limit: 20 },
     regional(0, 10),
     regional(1, 5),
   ])
@@ -29,7 +35,7 @@ test "the tightest target comes first, and one that's met anyway isn't listed" {
 }
 
 test "targets that tie share the cost, and loosening just one saves nothing" {
-  found = drivers_of(1, [Target { indicator: 0, area: :national, limit: 5 }, regional(0, 5)])
+  found = drivers_of(1, [Target { indicator: nets, area: :national, limit: 5 }, regional(0, 5)])
   expect found.listed.size == 2
   expect found.listed.all(driver => driver.share.is_near(0.5, 0.01) and driver.saving == 0)
 }
@@ -68,19 +74,24 @@ test "the shares add up to the whole budget" {
   expect total.is_near(1.0, 1e-9)
 }
 
-// Neighbors answer alike on nets, so 10 points take 97 villages. They don't on water, so 3.15
-// points take 968 households. In fractions, those are 96.04 villages and 967.9 households.
-test "of two indicators in one region, one pays for the travel and one for the interviews" {
-  survey = Survey {
-    regions: [region(1_000_000, 1_000_000_000)],
-    indicators: [
-      Indicator { name: "nets", by_region: [Expectation { rate: 0.5, icc: 1.0 }] },
-      Indicator { name: "water", by_region: [Expectation { rate: 0.5, icc: 0.0 }] },
-    ],
-    targets: [regional(0, 10), Target { ..regional(0, 3.15), indicator: 1 }],
-    z_score: 1.96,
-  }
+// Neighbors answer alike on nets, and are no more alike than strangers on water.
+fn nets_and_water(regions: [Region], targets: [Target]) -> Survey {
+  indicators = [("nets", 1.0), ("water", 0.0)].map(((name, icc)) => Indicator {
+    name,
+    by_region: List.filled(regions.size, Expectation { rate: 0.5, icc }),
+  })
 
+  Survey { regions, indicators, targets, z_score: 1.96 }
+}
+
+// 10 points on nets take 97 villages, and 3.15 points on water take 968 households. In fractions,
+// those are 96.04 villages and 967.9 households.
+fn one_huge_region() -> Survey {
+  nets_and_water([region(1_000_000, 1_000_000_000)], [regional(0, 10), regional(0, 3.15, water)])
+}
+
+test "of two indicators in one region, one pays for the travel and one for the interviews" {
+  survey = one_huge_region()
   planned = allocation.allocate(survey)
   expect planned.plan == [sample(97, 10)]
   found = find(survey, planned)
@@ -96,40 +107,22 @@ test "of two indicators in one region, one pays for the travel and one for the i
   expect found.listed[1].saving == (48_500 - 100 * 460) * 100
 }
 
-// Water takes all 20 of the first region's villages and 24 of the second's, at one household each,
-// which is 14,080. Nets take 9,520 households in the first region, which are 190,400.
+// Nets take all 20 of the first region's villages and 24 of the second's, at one household each,
+// which is 14,080. Water takes 9,520 households in the first region, which are 190,400.
 test "a target that only needs a region's villages isn't charged for its interviews" {
-  survey = Survey {
-    regions: [region(20, 900_000), region(10_000, 100_000)],
-    indicators: [
-      Indicator { name: "nets", by_region: List.filled(2, Expectation { rate: 0.5, icc: 0.0 }) },
-      Indicator { name: "water", by_region: List.filled(2, Expectation { rate: 0.5, icc: 1.0 }) },
-    ],
-    targets: [regional(0, 1), Target { indicator: 1, area: :national, limit: 2 }],
-    z_score: 1.96,
-  }
-
+  targets = [regional(0, 1, water), Target { indicator: nets, area: :national, limit: 2 }]
+  survey = nets_and_water([region(20, 900_000), region(10_000, 100_000)], targets)
   planned = allocation.allocate(survey)
   expect planned.plan == [sample(20, 476), sample(24, 1)]
   first = find(survey, planned).listed[0]
-  expect survey.targets[first.position] == regional(0, 1)
+  expect survey.targets[first.position] == regional(0, 1, water)
   expect first.share.is_near(190_400.0 / 204_080.0, 0.01)
 }
 
 // Nets take 97 villages, of which 7 are beyond the minimum, and cost 2,240 with one household each.
 // Water takes 9 more households in every village, which are 17,460.
 test "a target isn't charged for the villages that the minimum pays for" {
-  survey = Survey {
-    regions: [region(1_000_000, 1_000_000_000)],
-    indicators: [
-      Indicator { name: "nets", by_region: [Expectation { rate: 0.5, icc: 1.0 }] },
-      Indicator { name: "water", by_region: [Expectation { rate: 0.5, icc: 0.0 }] },
-    ],
-    targets: [regional(0, 10), Target { ..regional(0, 3.15), indicator: 1 }],
-    z_score: 1.96,
-    min_villages: 90,
-  }
-
+  survey = Survey { ..one_huge_region(), min_villages: 90 }
   planned = allocation.allocate(survey)
   expect planned.plan == [sample(97, 10)]
   found = find(survey, planned)
@@ -167,25 +160,26 @@ fn islands(prices: [Int]) -> Survey {
     by_region: List.filled(prices.size, Expectation { rate, icc }),
   })
 
-  targets = List.filled_by(prices.size, at => regional(at, 10)) + List.filled_by(prices.size, water)
+  targets =
+    List.filled_by(prices.size, at => regional(at, 10)) + List.filled_by(prices.size, island_water)
   Survey { regions, indicators, targets, z_score: 1.96 }
 }
 
-fn water(at: Size) -> Target { Target { ..regional(at, 7.5), indicator: 1 } }
+fn island_water(at: Size) -> Target { regional(at, 7.5, water) }
 
 fn listed_in(survey: Survey) -> List<Target> {
   find(survey, allocation.allocate(survey)).listed.map(driver => survey.targets[driver.position])
 }
 
 test "a saving of exactly 1% is listed, and a smaller one isn't" {
-  expect listed_in(islands([1000, 4000]))[2..] == [water(1), water(0)]
-  expect listed_in(islands([1000, 4001]))[2..] == [water(1)]
+  expect listed_in(islands([1000, 4000]))[2..] == [island_water(1), island_water(0)]
+  expect listed_in(islands([1000, 4001]))[2..] == [island_water(1)]
 }
 
 test "savings fill the list up to ten lines, largest first, with ties in the order of the targets" {
   listed = listed_in(islands([100, 100, 120, 100, 5, 5, 5]))
-  expect listed[..7].all(target => target.indicator == 0)
-  expect listed[7..] == [water(2), water(0), water(1)]
+  expect listed[..7].all(target => target.indicator == nets)
+  expect listed[7..] == [island_water(2), island_water(0), island_water(1)]
 }
 
 test "savings are looked for among up to 50 targets" {
@@ -194,10 +188,10 @@ test "savings are looked for among up to 50 targets" {
   var indicators = copy island.indicators, targets = copy island.targets
   for indicator in 2..count {
     indicators.push(island.indicators[0])
-    targets.push(Target { ..regional(0, 99), indicator })
+    targets.push(regional(0, 99, indicator))
   }
 
-  expect listed_in(Survey { ..island, indicators, targets }).has(water(0)) == (count == 50)
+  expect listed_in(Survey { ..island, indicators, targets }).has(island_water(0)) == (count == 50)
 }
 
 test "the targets that follow those with a share are the ones that save 1% when they're widened" {
@@ -209,9 +203,8 @@ test "the targets that follow those with a share are the ones that save 1% when 
     cost = survey.cost(planned.plan)
     var with_share = 0, savers = List<(Size, Cents)>()
     for at, part in costs_by_target(survey, planned) {
-      var targets = copy survey.targets
-      targets[at].limit = widen(targets[at].limit)
-      saving = cost - survey.cost(allocation.allocate(Survey { ..survey, targets }).plan)
+      wider = with_limit(survey, at, widen(survey.targets[at].limit))
+      saving = cost - survey.cost(allocation.allocate(wider).plan)
       if part / F64(cost) >= 0.0005 {
         with_share += 1
       } else if 100 * saving >= cost {
@@ -291,10 +284,9 @@ data Bracket { low: F64, high: F64 }
 // is convex in the variance, so the price lies between its slopes on either side of the limit.
 fn shadow_price(survey: Survey, at: Size) -> Bracket {
   points = [-1, 0, 1].map(step => {
-    var targets = copy survey.targets
-    targets[at].limit += Percent.units(step)
-    cost = allocation.allocate(Survey { ..survey, targets }).lower_bound
-    ((F64(targets[at].limit) / 100.0 / survey.z_score).powi(2), F64(cost))
+    limit = survey.targets[at].limit + Percent.units(step)
+    cost = allocation.allocate(with_limit(survey, at, limit)).lower_bound
+    ((F64(limit) / 100.0 / survey.z_score).powi(2), F64(cost))
   })
 
   rounding = 2.0 + 1e-9 * points[1].1

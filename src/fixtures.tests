@@ -1,7 +1,9 @@
 // Surveys for the other modules' tests.
 import random
 import ./precision
-import ./survey { Amount, Area, Expectation, Indicator, Percent, Region, Sample, Survey, Target }
+import ./survey {
+  Amount, Area, Expectation, Indicator, Limit, Percent, Region, Sample, Survey, Target,
+}
 
 // The columns that each file has to have.
 pub const regions_header = "region,villages,households,village_cost,household_cost,nonresponse"
@@ -20,6 +22,8 @@ pub fn region(villages: Int, households: Int) -> Region {
     nonresponse: 0,
   }
 }
+
+pub const five_points = Target { indicator: 0, area: :region(0), limit: 5 }
 
 // A survey of one indicator, which is expected to be the same in every region.
 pub fn survey_of(regions: [Region], rate: F64, icc: F64, targets: [Target] = []) -> Survey {
@@ -169,6 +173,13 @@ pub fn extreme_survey(seed: Int) -> Survey {
   }
 
   Survey { ..bare, targets }
+}
+
+// The same survey, with another limit for the target at one position.
+pub fn with_limit(survey: Survey, at: Size, limit: Limit) -> Survey {
+  var targets = copy survey.targets
+  targets[at].limit = limit
+  Survey { ..survey, targets }
 }
 
 // The same survey, at prices from a cent to a trillion.

@@ -1,5 +1,5 @@
 import random
-import ./fixtures { extreme_survey, region, sample, survey_of }
+import ./fixtures { extreme_survey, five_points, region, sample, survey_of }
 
 test "z scores match the printed tables" {
   expect z_score(90).is_near(1.644854, 1e-6)
@@ -15,9 +15,9 @@ test "in a huge region, the variance is the textbook one with Kish's design effe
 }
 
 test "385 unrelated households give 5 points, and 384 just miss" {
-  target = Target { indicator: 0, area: :region(0), limit: 5 }
   survey = survey_of([region(10_000_000, 1_000_000_000)], 0.5, 0.0)
-  expect meets(survey, target, [sample(385, 1)]) and not meets(survey, target, [sample(384, 1)])
+  expect meets(survey, five_points, [sample(385, 1)])
+    and not meets(survey, five_points, [sample(384, 1)])
   expect margin(survey, 0, :region(0), [sample(385, 1)]) == 5
   expect margin(survey, 0, :region(0), [sample(384, 1)]) == 5.01
 }

@@ -1,4 +1,5 @@
 // Reads figures back from a report's text, for the other modules' tests.
+import ./survey { Percent }
 
 // A figure such as ±2.50, 69.1% or 1,282, in hundredths.
 pub fn hundredths(figure: Str) -> i128 {
@@ -7,6 +8,8 @@ pub fn hundredths(figure: Str) -> i128 {
 }
 
 pub fn count(figure: Str) -> Int { Int(hundredths(figure) / 100) }
+
+pub fn points(figure: Str) -> Percent { Percent.units(Int(hundredths(figure))) }
 
 // The words of each line under a table's title and header, up to a blank line.
 pub fn rows_under(text: Str, title: Str) -> List<List<Text>> {

@@ -1,6 +1,4 @@
-import ./fixtures { region, survey_of }
-
-const five_points = Target { indicator: 0, area: :region(0), limit: 5 }
+import ./fixtures { five_points, region, survey_of }
 
 fn huge() -> Region { region(1_000_000, 1_000_000_000) }
 

@@ -1,7 +1,5 @@
-import ./fixtures { region, sample, survey_of }
+import ./fixtures { five_points, region, sample, survey_of }
 import ./survey { Target }
-
-const five_points = Target { indicator: 0, area: :region(0), limit: 5 }
 
 // One step at a time, this would take a billion of them.
 test "all that's spare in the largest sample is removed, in long steps" {

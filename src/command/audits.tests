@@ -2,11 +2,11 @@
 import server/scenarios { CommandResult }
 import ../fixtures {
   country, extreme_survey, random_survey, rates_header, regions_header, sample, targets_header,
-  tiny, with_firm_targets, with_minimum,
+  tiny, with_firm_targets, with_limit, with_minimum,
 }
 import ../main { Files, run, with_tool }
 import ../model
-import ../printed { hundredths, note_in, rows_under }
+import ../printed { hundredths, note_in, points, rows_under }
 import ../survey { Amount, Area, Cents, Percent, Region, Sample, Survey }
 
 type Kind = tiny | country | extreme | country_with_minimum | extreme_with_minimum
@@ -185,12 +185,6 @@ fn target_in(row: [Text], survey: Survey) -> Size {
     else panic("the row names no target")
 }
 
-fn with_limit(survey: Survey, at: Size, units: i128) -> Survey {
-  var targets = copy survey.targets
-  targets[at].limit = Percent.units(Int(units))
-  Survey { ..survey, targets }
-}
-
 fn total_cost(survey: Survey, report: Str) -> i128 {
   hundredths(rows_under(report, "Costs")[survey.regions.size][3])
 }
@@ -212,7 +206,7 @@ test "each printed saving is what a second run at the wider limit saves" with sc
         expect hundredths(row[2]) == units
         expect hundredths(row[4]) == min(units + units.ceil_div(10), 9999)
 
-        second = outcome_of(with_limit(survey, at, hundredths(row[4])))
+        second = outcome_of(with_limit(survey, at, points(row[4])))
         expect hundredths(row[5]) == max(cost - total_cost(survey, second.stdout), 0)
         if hundredths(row[5]) > 0 { savings += 1 }
       }
@@ -229,7 +223,7 @@ test "each best possible margin is accepted as a limit, and a hundredth less is 
     var checked = 0
     for seed in 0..25 {
       var survey = generated(kind, seed)
-      for at in 0..survey.targets.size { survey = with_limit(survey, at, 1) }
+      for at in 0..survey.targets.size { survey = with_limit(survey, at, 0.01) }
       missed = survey.targets.filter(each => not model.meets(survey, each, survey.largest_plan()))
       if missed.is_empty() { continue }
 
@@ -240,12 +234,12 @@ test "each best possible margin is accepted as a limit, and a hundredth less is 
         == missed
 
       for row in rows {
-        survey = with_limit(survey, target_in(row, survey), hundredths(row[3]))
+        survey = with_limit(survey, target_in(row, survey), points(row[3]))
       }
 
       expect outcome_of(survey).exit_code == 0
       for row in rows {
-        narrower = outcome_of(with_limit(survey, target_in(row, survey), hundredths(row[3]) - 1))
+        narrower = outcome_of(with_limit(survey, target_in(row, survey), points(row[3]) - 0.01))
         expect narrower.exit_code == 1
         expect rows_under(narrower.stderr, "Refused")[0][..2] == row[..2]
         checked += 1
@@ -264,7 +258,7 @@ fn audit_limits(survey: Survey, report: Str) -> Survey {
     at = target_in(row, survey)
     expect row[4] == "±{survey.targets[at].limit}"
     if survey.targets[at].is_firm { expect row[3] == row[4] }
-    scaled = with_limit(scaled, at, hundredths(row[3]))
+    scaled = with_limit(scaled, at, points(row[3]))
   }
 
   scaled
