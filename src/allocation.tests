@@ -1,16 +1,15 @@
 import ./fixtures {
-  Ranges, country, extreme_survey, random_survey, region, sample, short_of_villages, survey_of,
-  tiny, with_minimum,
+  Minimum, Ranges, country, extreme_survey, random_survey, region, sample, short_of_villages,
+  survey_of, tiny, with_minimum,
 }
 import ./model
 import ./survey { Expectation, Indicator, Region }
 
 test "tiny surveys agree with trying every plan" {
-  has_minimum = each(false, true)
+  minimum = each(Minimum.all)
   var planned = 0, refused = 0, beaten = 0
   for seed in 0..400 {
-    var survey = random_survey(seed, tiny)
-    if has_minimum { survey = with_minimum(survey, seed) }
+    survey = with_minimum(random_survey(seed, tiny), minimum, seed)
     plans = model.every_plan(survey.regions, survey.min_villages)
     found = allocate(survey) catch e {
       expect not e.targets.is_empty()
@@ -36,7 +35,7 @@ test "tiny surveys agree with trying every plan" {
 test "a plan of a real size meets its targets, with no village or interview to spare" {
   seed = each(0..200)
   plain = random_survey(seed, country)
-  survey = each(plain, with_minimum(plain, seed))
+  survey = with_minimum(plain, each(Minimum.all), seed)
   found = allocate(survey) catch _ {
     expect not model.meets_all(survey, survey.largest_plan())
     return
@@ -69,7 +68,7 @@ test "huge samples and lopsided prices meet their targets, with nothing to spare
 }
 
 test "nothing is spare beyond a minimum of up to a billion villages" (seed: u32) {
-  check_extreme(with_minimum(extreme_survey(seed), seed))
+  check_extreme(with_minimum(extreme_survey(seed), each(Minimum.all), seed))
 }
 
 test "nothing is spare in the surveys where trimming alone left something" {
@@ -119,7 +118,7 @@ test "nothing is spare in a region that barely affects the national margin" {
 test "in a single region of a real size, no sample that's 1% cheaper meets the targets" {
   seed = each(0..300)
   plain = random_survey(seed, Ranges { ..country, regions: 1 })
-  survey = each(plain, with_minimum(plain, seed))
+  survey = with_minimum(plain, each(Minimum.all), seed)
   found = allocate(survey) catch _ { return }
   largest = survey.regions[0].largest_sample()
   for m in 1..=largest.per_village {
@@ -132,7 +131,7 @@ test "in a single region of a real size, no sample that's 1% cheaper meets the t
 
 test "when a region is short of villages, no plan that's 2% cheaper meets the targets" {
   seed = each(0..200)
-  survey = each(short_of_villages(seed), with_minimum(short_of_villages(seed), seed))
+  survey = with_minimum(short_of_villages(seed), each(Minimum.all), seed)
   cheapest = model.cheapest(survey) else panic("the limit can be met")
   expect survey.cost(allocate(survey).plan) * 100 <= cheapest * 102
 }

@@ -84,15 +84,16 @@ test "the rules hold for huge samples and lopsided prices" {
   check_budgets(with_firm_targets(extreme_survey(seed), seed), seed)
 }
 
+// Each survey is planned dozens of times, so a raised minimum is tried apart, on fewer seeds.
+test "the rules hold with a minimum of villages" {
+  seed = each(0..20)
+  survey = each(random_survey(seed, tiny), random_survey(seed, country), extreme_survey(seed))
+  check_budgets(with_minimum(with_firm_targets(survey, seed), :raised, seed), seed)
+}
+
 test "the tightest limit can be widened until two households are enough" {
   target = Target { indicator: 0, area: :national, limit: 0.01 }
   fitted = fit_to(survey_of([region(100, 9000)], 0.5, 0.0, [target]), 64_000)
   expect fitted.spent() == 64_000 and fitted.scaled.targets[0].limit == 69.29
   expect fitted.scale == 692_801
-}
-
-test "the rules hold with a minimum of villages" {
-  seed = each(0..20)
-  survey = each(random_survey(seed, tiny), random_survey(seed, country), extreme_survey(seed))
-  check_budgets(with_minimum(with_firm_targets(survey, seed), seed), seed)
 }

@@ -1,6 +1,6 @@
 import ./fixtures {
-  Ranges, all_villages_needed, close_limits, country, extreme_survey, random_survey, region, sample,
-  survey_of, tiny, with_limit, with_minimum,
+  Minimum, Ranges, all_villages_needed, close_limits, country, extreme_survey, random_survey,
+  region, sample, survey_of, tiny, with_limit, with_minimum,
 }
 import ./model
 import ./relaxation { FractionalSample }
@@ -62,7 +62,7 @@ test "the narrowest and the widest limits can be widened" {
 test "the shares add up to the whole budget" {
   seed = each(0..30)
   plain = each(random_survey(seed, tiny), random_survey(seed, country), extreme_survey(seed))
-  survey = each(plain, with_minimum(plain, seed))
+  survey = with_minimum(plain, each(Minimum.all), seed)
   planned = allocation.allocate(survey) catch _ { return }
   found = find(survey, planned)
   shares = costs_by_target(survey, planned).map(part => part / F64(survey.cost(planned.plan)))
@@ -135,7 +135,10 @@ test "in the plan in fractions, dropping a target never saves more than its shar
   seed = each(0..200)
   plain = each(random_survey(seed, country), all_villages_needed(seed), extreme_survey(seed))
   needed = allocation.allocate(plain).plan[0].villages catch _ { return }
-  survey = each(plain, with_minimum(plain, seed), Survey { ..plain, min_villages: needed })
+
+  // A drawn minimum is seldom just what the targets need anyway, so that one is tried too.
+  drawn = Minimum.all.map(minimum => with_minimum(plain, minimum, seed))
+  survey = each(drawn + [Survey { ..plain, min_villages: needed }])
   planned = allocation.allocate(survey)
   allowance = survey.cost(planned.plan) - planned.lower_bound + planned.lower_bound / 100
   for at, share in costs_by_target(survey, planned) {
@@ -195,10 +198,10 @@ test "savings are looked for among up to 50 targets" {
 }
 
 test "the targets that follow those with a share are the ones that save 1% when they're widened" {
+  minimum = each(Minimum.all)
   var added = 0
   for seed in 0..1500 {
-    var survey = close_limits(seed)
-    if seed % 3 == 0 { survey = with_minimum(survey, seed) }
+    survey = with_minimum(close_limits(seed), minimum, seed)
     planned = allocation.allocate(survey) catch _ { continue }
     cost = survey.cost(planned.plan)
     var with_share = 0, savers = List<(Size, Cents)>()
@@ -218,7 +221,8 @@ test "the targets that follow those with a share are the ones that save 1% when 
     added += savers.size
   }
 
-  expect added >= 10
+  // A raised minimum leaves less to save, so it has fewer such targets.
+  expect added >= if minimum is :two { 10 } else { 5 }
 }
 
 fn lines_on_others(survey: Survey, planned: Allocation) -> List<Text> {
@@ -365,6 +369,7 @@ fn model_shares(survey: Survey, plan: [Sample]) -> List<Bracket> {
 }
 
 test "the shares follow the shadow prices, where several indicators pull on the same regions" {
+  // A drawn minimum can be thousands of villages, and leaves fewer surveys contested than 12 does.
   min_villages = each(2, 12)
   var contested = 0
   for seed in 0..100 {

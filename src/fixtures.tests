@@ -200,8 +200,12 @@ pub fn with_firm_targets(survey: Survey, seed: Int) -> Survey {
   Survey { ..survey, targets }
 }
 
-// The same survey, with a minimum above two. Some of its regions may have fewer villages than that.
-pub fn with_minimum(survey: Survey, seed: Int) -> Survey {
+// A test that gives generated surveys a minimum tries `each(Minimum.all)`, or says why it doesn't.
+pub type Minimum = two | raised
+
+// The same survey, with that minimum. A raised one may be more villages than some regions have.
+pub fn with_minimum(survey: Survey, minimum: Minimum, seed: Int) -> Survey {
+  if minimum is :two { return Survey { ..survey, min_villages: 2 } }
   var rng = random.new(-1 - seed)
   villages = survey.regions[seed % survey.regions.size].villages
   Survey { ..survey, min_villages: any_magnitude(edit rng, 3, max(villages, 3)) }

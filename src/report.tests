@@ -1,6 +1,7 @@
 // These tests read the figures back from the report's text.
 import ./fixtures {
-  Ranges, country, random_survey, region, survey_of, tiny, with_lopsided_prices, with_minimum,
+  Minimum, Ranges, country, random_survey, region, survey_of, tiny, with_lopsided_prices,
+  with_minimum,
 }
 import ./model
 import ./printed { hundredths }
@@ -16,10 +17,10 @@ fn check_excess(survey: Survey, found: Allocation, cheapest: Cents) {
 }
 
 test "the excess that's printed holds against every plan of a tiny survey" {
+  minimum = each(Minimum.all)
   var beaten = 0
   for seed in 0..600 {
-    var ordinary = random_survey(seed, tiny)
-    if seed >= 300 { ordinary = with_minimum(ordinary, seed) }
+    ordinary = with_minimum(random_survey(seed, tiny), minimum, seed)
     good = model.every_plan(ordinary.regions, ordinary.min_villages)
       .filter(plan => model.meets_all(ordinary, plan))
     if good.is_empty() { continue }
@@ -38,7 +39,8 @@ test "the excess that's printed holds against every plan of a tiny survey" {
 test "the excess that's printed holds in a single region of a real size" {
   seed = each(0..100)
   ordinary = random_survey(seed, Ranges { ..country, regions: 1 })
-  survey = each(ordinary, with_lopsided_prices(ordinary, seed), with_minimum(ordinary, seed))
+  priced = each(ordinary, with_lopsided_prices(ordinary, seed))
+  survey = with_minimum(priced, each(Minimum.all), seed)
   cheapest = model.cheapest(survey) else return
   check_excess(survey, allocation.allocate(survey), cheapest)
 }

@@ -1,24 +1,22 @@
 // These tests write generated surveys to files, and audit what's printed for them.
 import server/scenarios { CommandResult }
 import ../fixtures {
-  country, extreme_survey, random_survey, rates_header, regions_header, sample, targets_header,
-  tiny, with_firm_targets, with_limit, with_minimum,
+  Minimum, country, extreme_survey, random_survey, rates_header, regions_header, sample,
+  targets_header, tiny, with_firm_targets, with_limit, with_minimum,
 }
 import ../main { Files, run, with_tool }
 import ../model
 import ../printed { hundredths, note_in, points, rows_under }
 import ../survey { Amount, Area, Cents, Percent, Region, Sample, Survey }
 
-type Kind = tiny | country | extreme | country_with_minimum | extreme_with_minimum
+type Kind = tiny | country | extreme
 
 // Names are made distinct, and rates are rounded, as the files need.
-fn generated(kind: Kind, seed: Int) -> Survey {
+fn generated(kind: Kind, minimum: Minimum, seed: Int) -> Survey {
   survey = match kind {
     :tiny => random_survey(seed, tiny)
     :country => random_survey(seed, country)
     :extreme => extreme_survey(seed)
-    :country_with_minimum => with_minimum(random_survey(seed, country), seed)
-    :extreme_with_minimum => with_minimum(extreme_survey(seed), seed)
   }
 
   var regions = copy survey.regions, indicators = copy survey.indicators
@@ -28,7 +26,7 @@ fn generated(kind: Kind, seed: Int) -> Survey {
     for edit expected in indicator.by_region { expected.rate = expected.rate.round_to(4) }
   }
 
-  Survey { ..survey, regions, indicators, z_score: 1.959963984540054 }
+  with_minimum(Survey { ..survey, regions, indicators, z_score: 1.959963984540054 }, minimum, seed)
 }
 
 fn cell(cap: Int?) -> Text {
@@ -134,11 +132,11 @@ fn audit_margins(survey: Survey, plan: [Sample], report: Str) {
 }
 
 test "the sizes, costs and margins that are printed follow from the files" with scenarios {
-  kind = each(Kind.all)
+  (kind, minimum) = (each(Kind.all), each(Minimum.all))
   with_tool(() => {
     var planned = 0
     for seed in 0..40 {
-      survey = generated(kind, seed)
+      survey = generated(kind, minimum, seed)
       if survey.targets.is_empty() { continue }
       outcome = outcome_of(survey)
       expect outcome.exit_code == if model.meets_all(survey, survey.largest_plan()) { 0 } else { 1 }
@@ -156,12 +154,12 @@ test "the sizes, costs and margins that are printed follow from the files" with 
 
 test "a report by itself names just the regions that are below the minimum, with or without a budget"
     with scenarios {
-  kind = each(Kind.country, :country_with_minimum, :extreme_with_minimum)
+  (kind, minimum) = (each(Kind.all), each(Minimum.all))
   available: Cents? = each(none, 100_000_000 * 100)
   with_tool(() => {
     var noted = 0
     for seed in 0..40 {
-      survey = generated(kind, seed)
+      survey = generated(kind, minimum, seed)
       outcome = outcome_of(survey, available)
       if outcome.exit_code != 0 { continue }
 
@@ -176,7 +174,7 @@ test "a report by itself names just the regions that are below the minimum, with
       }
     }
 
-    expect (noted > 0) == (kind is not :country)
+    expect (noted > 0) == (minimum is :raised)
   })
 }
 
@@ -190,11 +188,11 @@ fn total_cost(survey: Survey, report: Str) -> i128 {
 }
 
 test "each printed saving is what a second run at the wider limit saves" with scenarios {
-  kind = each(Kind.all)
+  (kind, minimum) = (each(Kind.all), each(Minimum.all))
   with_tool(() => {
     var savings = 0
     for seed in 0..25 {
-      survey = generated(kind, seed)
+      survey = generated(kind, minimum, seed)
       first = outcome_of(survey)
       if first.exit_code != 0 { continue }
 
@@ -218,11 +216,11 @@ test "each printed saving is what a second run at the wider limit saves" with sc
 
 test "each best possible margin is accepted as a limit, and a hundredth less is refused"
     with scenarios {
-  kind = each(Kind.all)
+  (kind, minimum) = (each(Kind.all), each(Minimum.all))
   with_tool(() => {
     var checked = 0
     for seed in 0..25 {
-      var survey = generated(kind, seed)
+      var survey = generated(kind, minimum, seed)
       for at in 0..survey.targets.size { survey = with_limit(survey, at, 0.01) }
       missed = survey.targets.filter(each => not model.meets(survey, each, survey.largest_plan()))
       if missed.is_empty() { continue }
@@ -275,11 +273,11 @@ fn without_budget(report: Str) -> Text {
 
 test "a report with a budget adds up, and is the one that its limits get without one"
     with scenarios {
-  kind = each(Kind.all)
+  (kind, minimum) = (each(Kind.all), each(Minimum.all))
   with_tool(() => {
     var fitted = 0, refusals = 0
     for seed in 0..25 {
-      survey = with_firm_targets(generated(kind, seed), seed)
+      survey = with_firm_targets(generated(kind, minimum, seed), seed)
       plain = outcome_of(survey)
       if plain.exit_code != 0 { continue }
 
