@@ -1,0 +1,3 @@
+indicator,region,margin
+bed net use,*,12%
+clean water,national,9%
