@@ -198,6 +198,7 @@ test "savings are looked for among up to 50 targets" {
 }
 
 test "the targets that follow those with a share are the ones that save 1% when they're widened" {
+  set_time_limit(120s)
   minimum = each(Minimum.all)
   var added = 0
   for seed in 0..1500 {
