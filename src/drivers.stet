@@ -83,13 +83,22 @@ fn topped_up(survey: Survey, shares: [F64], cost: Cents, listed: [Driver]) -> Li
 fn worth_widening(survey: Survey, shares: [F64], cost: Cents, listed: [Driver]) -> List<Driver> {
   claim every at, target in survey.targets {
     if saving_with(survey, at, widen(target.limit), cost) returns saved and 100 * saved >= cost {
-      (any driver in listed { driver.position == at })
+      is_listed(listed, at)
         or any driver in result { driver.position == at and driver.saving == saved }
     }
   }
 
   var savers = List<Driver>()
   for at in 0..survey.targets.size {
+    // The claim holds of the targets so far. The prover takes a long search to find that itself.
+    invariant every seen in 0..at {
+      if saving_with(survey, seen, widen(survey.targets[seen].limit), cost) returns saved
+          and 100 * saved >= cost {
+        is_listed(listed, seen)
+          or any driver in savers { driver.position == seen and driver.saving == saved }
+      }
+    }
+
     if is_listed(listed, at) { continue }
     driver = Driver(survey, at, shares[at], cost)
     if 100 * driver.saving >= min_saving_percent * cost { savers.push(driver) }
