@@ -154,7 +154,7 @@ A target whose `firm` column says `yes` keeps its limit. All the others are mult
 
 The scale's plan fits the budget, and the plan at one percentage point less doesn't, unless the scale is 1%. The search isn't exact, so a still smaller scale may happen to fit. If every target is firm, the scale is 100%.
 
-The budget is refused, with exit code 1, if it covers neither the plan as you asked for it nor the one with every limit that isn't firm at ±99.99. The message names the least amount that would be accepted. That can be over a trillion, and then can't be entered. A target that's out of reach as you wrote it is refused whatever the budget.
+The budget is refused, with exit code 1, if it covers neither the plan as you asked for it nor the one with every limit that isn't firm at ±99.99. The message names the least amount that would be accepted. If that's over a trillion, it can't be entered as a budget. A target that's out of reach as you wrote it is refused whatever the budget.
 
 ## How long it takes
 A survey of 146 regions with 10 indicators takes about 3 seconds. Time grows with the square of the regions or faster, so 500 can take two minutes, and thousands aren't practical. In a survey of up to 50 targets, each may be planned again to find its saving, so 50 national targets took 20 seconds for 146 regions, and 75 for 300.
